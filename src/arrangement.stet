@@ -1,0 +1,79 @@
+// Which arm is in each sleeve, and which sleeves are inside out.
+//
+// An arrangement also stands for an effect: that of any wriggles that would leave a properly
+// dressed octopus arranged that way. So `position.then(effect)` makes a move, and
+// `first.then(second)` combines two.
+
+import arrays
+
+pub const sleeve_count = 8
+
+// These count from 0, and the player sees them counted from 1. Arm n belongs in sleeve n.
+pub type Sleeve = Int where 0 <= it < sleeve_count
+pub type Arm = Sleeve
+
+pub const all_sleeves: [Sleeve; 8] = [0, 1, 2, 3, 4, 5, 6, 7]
+
+pub type Arrangement {
+  pub readonly arm_in: [Arm; 8],
+  pub readonly sleeve_of: [Sleeve; 8],
+  pub readonly is_inside_out: [Bool; 8],
+}
+  // Every sleeve holds exactly one arm, and every arm is in exactly one sleeve.
+  claim every sleeve in 0..sleeve_count { @sleeve_of[@arm_in[sleeve]] == sleeve }
+  claim every arm in 0..sleeve_count { @arm_in[@sleeve_of[arm]] == arm }
+
+// Every arm is in its own sleeve, the right way out. As an effect, this changes nothing.
+pub fn dressed() -> Arrangement {
+  claim every sleeve in 0..sleeve_count { result.is_done(sleeve) }
+
+  Arrangement { arm_in: all_sleeves, sleeve_of: all_sleeves, is_inside_out: [false; 8] }
+}
+
+// The effect that sends the arm in each sleeve of the ring to the next, and the last to the first,
+// and then turns the cuffs.
+pub fn cycle(ring: [Sleeve], cuffs: [Sleeve]) -> Arrangement {
+  var effect = dressed()
+  for at in 1..ring.size { effect = effect.then(exchange(ring[0], ring[at])) }
+  Arrangement { ..effect, is_inside_out: arrays.map(all_sleeves, sleeve => cuffs.has(sleeve)) }
+}
+
+fn exchange(one: Sleeve, other: Sleeve) -> Arrangement {
+  var swapped = all_sleeves
+  swapped.swap(one, other)
+  Arrangement { arm_in: swapped, sleeve_of: swapped, is_inside_out: [false; 8] }
+}
+
+// An arm carries its twist along to its new sleeve, where the effect may turn it again.
+pub fn Arrangement.then(self, effect: Arrangement) -> Arrangement {
+  Arrangement {
+    arm_in: arrays.map(effect.arm_in, source => @arm_in[source]),
+    sleeve_of: arrays.map(@sleeve_of, sleeve => effect.sleeve_of[sleeve]),
+    is_inside_out: arrays.map(all_sleeves, sleeve => {
+      @is_inside_out[effect.arm_in[sleeve]] != effect.is_inside_out[sleeve]
+    }),
+  }
+}
+
+pub fn Arrangement.backwards(self) -> Arrangement {
+  claim @then(result) == dressed() and result.then(self) == dressed()
+
+  Arrangement {
+    arm_in: @sleeve_of,
+    sleeve_of: @arm_in,
+    is_inside_out: arrays.map(@sleeve_of, sleeve => @is_inside_out[sleeve]),
+  }
+}
+
+pub fn Arrangement.is_done(self, sleeve: Sleeve) -> Bool {
+  @arm_in[sleeve] == sleeve and not @is_inside_out[sleeve]
+}
+
+// Combining two effects in advance is the same as performing one and then the other.
+pub proof fn then_is_associative(a: Arrangement, b: Arrangement, c: Arrangement) {
+  claim a.then(b).then(c) == a.then(b.then(c))
+}
+
+pub proof fn dressed_changes_nothing(a: Arrangement) {
+  claim a.then(dressed()) == a and dressed().then(a) == a
+}
