@@ -77,3 +77,8 @@ pub proof fn then_is_associative(a: Arrangement, b: Arrangement, c: Arrangement)
 pub proof fn dressed_changes_nothing(a: Arrangement) {
   claim a.then(dressed()) == a and dressed().then(a) == a
 }
+
+pub proof fn only_backwards_undoes(a: Arrangement, b: Arrangement) {
+  require a.then(b) == dressed()
+  claim b == a.backwards()
+}
