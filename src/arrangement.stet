@@ -69,6 +69,15 @@ pub fn Arrangement.is_done(self, sleeve: Sleeve) -> Bool {
   @arm_in[sleeve] == sleeve and not @is_inside_out[sleeve]
 }
 
+// The sleeves that hold another sleeve's arm.
+pub fn Arrangement.swapped_sleeves(self) -> List<Sleeve> {
+  all_sleeves.filter(sleeve => @arm_in[sleeve] != sleeve)
+}
+
+pub fn Arrangement.inside_out_sleeves(self) -> List<Sleeve> {
+  all_sleeves.filter(sleeve => @is_inside_out[sleeve])
+}
+
 // Combining two effects in advance is the same as performing one and then the other.
 pub proof fn then_is_associative(a: Arrangement, b: Arrangement, c: Arrangement) {
   claim a.then(b).then(c) == a.then(b.then(c))

@@ -1,13 +1,13 @@
 test "a wriggle sends each arm to the next sleeve of its ring, and then turns its cuffs" {
   after = cycle([0, 3, 5], [3])
   expect after.arm_in == [5, 1, 2, 0, 4, 3, 6, 7]
-  expect all_sleeves.filter(sleeve => after.is_inside_out[sleeve]) == [3]
+  expect after.inside_out_sleeves() == [3]
 }
 
 test "a twist travels with its arm" {
   after = cycle([], [0]).then(cycle([0, 1, 2], []))
   expect after.sleeve_of[0] == 1
-  expect all_sleeves.filter(sleeve => after.is_inside_out[sleeve]) == [1]
+  expect after.inside_out_sleeves() == [1]
 }
 
 test "turning an inside-out cuff puts it right" {
