@@ -69,6 +69,10 @@ pub fn Arrangement.is_done(self, sleeve: Sleeve) -> Bool {
   @arm_in[sleeve] == sleeve and not @is_inside_out[sleeve]
 }
 
+pub fn Arrangement.done_sleeves(self) -> List<Sleeve> {
+  all_sleeves.filter(sleeve => @is_done(sleeve))
+}
+
 // The sleeves that hold another sleeve's arm.
 pub fn Arrangement.swapped_sleeves(self) -> List<Sleeve> {
   all_sleeves.filter(sleeve => @arm_in[sleeve] != sleeve)

@@ -16,7 +16,7 @@ test "turning an inside-out cuff puts it right" {
 
 test "a sleeve is done only with its own arm, the right way out" {
   after = cycle([0, 1], [2])
-  expect all_sleeves.filter(sleeve => after.is_done(sleeve)) == [3, 4, 5, 6, 7]
+  expect after.done_sleeves() == [3, 4, 5, 6, 7]
 }
 
 test "going backwards turns the cuffs first" {
