@@ -1,0 +1,28 @@
+// The instructions. Their examples use the wriggles that were dealt, so that they can be typed.
+import ./book { Book }
+import ./command { Verb }
+
+pub fn lines(known: Book) -> List<Text> {
+  one = known.dealt[0].name
+  other = known.dealt[1].name
+  rules = """
+    Get each arm into the sleeve with its own number, the right way out.
+    ### is a sleeve that's inside out, and *3* is one that's done.
+
+    "1>4>6>1" sends the arm in sleeve 1 to sleeve 4, the one in 4 to 6, and the one
+    in 6 to 1. An arm that leaves an inside-out sleeve takes the twist along to its
+    next one. Turning a cuff puts its sleeve inside out, or right again.
+
+    To move, type the names of wriggles or tricks, in order:
+    """
+  examples: List<Text> = [
+    entry("{one} {other}", "one and then the other"),
+    entry("{one}'", "backwards"),
+    entry("{one}2", "twice"),
+  ]
+
+  commands = Verb.all.map(verb => entry(verb.usage, verb.purpose))
+  rules.lines().map(line => Text(line)) + examples + ["", "Commands:"] + commands
+}
+
+fn entry(usage: Str, purpose: Str) -> Text { "  {usage.pad_end(19)}{purpose}" }

@@ -1,0 +1,99 @@
+// The conversation with the player: a line comes in, and lines go out.
+import printf
+import ./book { BookError }
+import ./command { BadUsage, Command }
+import ./game { Game }
+import ./help
+import ./notation { BadMove, Move, written }
+import ./picture
+import ./summary
+
+pub type Session { seed: Int, game: Game, pub readonly is_over: Bool = false }
+
+pub fn Session.new(seed: Int) -> Session { Session { seed, game: Game.new(seed) } }
+
+pub fn Session.welcome(self) -> List<Text> {
+  title: List<Text> = [
+    "EIGHT SLEEVES, ALL WRONG (seed {@seed})",
+    "Get each arm into the sleeve with its own number, and no cuff inside out (###).",
+    "",
+  ]
+
+  title + @look() + ["", "Type a few wriggles, or \"help\"."]
+}
+
+// A line that's refused changes nothing.
+pub fn Session.respond(edit self, line: Str) -> List<Text> {
+  {
+    asked = command.parse(line) else return []
+    @obey(asked)
+  } catch problem {
+    [
+      match problem {
+        BadMove(bad) => bad_move_message(bad)
+        BadUsage(bad) => "Write that as \"{bad.verb.usage}\"."
+        BookError(error) => book_error_message(error)
+      },
+    ]
+  }
+}
+
+fn Session.obey(edit self, asked: Command) -> List<Text> {
+  match asked {
+    :play(moves) => @play(moves)
+    :look => @look()
+    :undo => {
+      moves = @game.undo() else return ["There's nothing to undo."]
+      @with_sleeves("Took back {written(moves)}.")
+    }
+    :restart => {
+      @game.restart()
+      @with_sleeves("Back to the start of this muddle.")
+    }
+    :muddle => {
+      @game.muddle_again()
+      ["The octopus sneezes. Eight sleeves, all wrong."] + picture.octopus(@game.position.effect)
+    }
+    :help => help.lines(@game.known)
+    :quit => {
+      @is_over = true
+      ["The octopus waves goodbye, eight times."]
+    }
+  }
+}
+
+fn Session.play(edit self, moves: [Move]) -> List<Text> {
+  was_won = @game.is_won()
+  @game.play(moves)
+  if was_won or not @game.is_won() { return picture.sleeves(@game.position.effect) }
+  picture.octopus(@game.position.effect) + [
+    "Eight sleeves, all right! You did it in {@game.move_count().with_noun("move", "moves")}.",
+    "Type \"muddle\" for another, or \"quit\".",
+  ]
+}
+
+fn Session.look(self) -> List<Text> {
+  wriggles = @game.known.dealt.map(wriggle => {
+    "  {wriggle.name.pad_end(7)}{summary.in_brief(wriggle.effect)}"
+  })
+
+  picture.octopus(@game.position.effect) + ["", "Its wriggles:"] + wriggles
+}
+
+fn Session.with_sleeves(self, news: Text) -> List<Text> {
+  [news] + picture.sleeves(@game.position.effect)
+}
+
+fn bad_move_message(bad: BadMove) -> Text {
+  shown = printf.replace_control_chars(bad.word)
+  "\"{shown}\" isn't a move. Write a name, then a count or ' if you like."
+}
+
+fn book_error_message(error: BookError) -> Text {
+  match error {
+    :unknown(name) => "The octopus doesn't know \"{name}\". Type \"look\" or \"help\"."
+    :taken(name) => "The octopus already knows \"{name}\". Choose another name."
+    :is_wriggle(name) => "\"{name}\" is a wriggle, and an octopus never forgets those."
+    :in_use(name, user) => "\"{name}\" is part of \"{user}\", so forget that first."
+  }
+}

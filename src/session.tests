@@ -1,0 +1,42 @@
+// These all play seed 7, whose opening screen is in main.tests.
+
+// This was found by another program, from what the opening screen shows.
+const solution = "jig' jig' waggle flop' waggle jig jig flop' zip"
+
+fn Session.reply(edit self, line: Str) -> Text { @respond(line).join("\n") }
+
+test "a move shows the sleeves, and undo takes it back" {
+  var session = Session.new(7)
+  expect session.respond("jig") == [
+    "  sleeve |1|  |2|  |3|  |4|  |5|  |6|  |7|  |8|",
+    "  cuff   |_|  ###  ###  ###  |_|  |_|  |_|  ###",
+    "  arm     2    5    4    8    6    1   *7*   3    1 of 8 done",
+  ]
+  expect session.respond("undo")[0] == "Took back jig."
+  expect session.respond("look") == Session.new(7).respond("look")
+  expect session.reply("undo") == "There's nothing to undo."
+}
+
+test "restart returns to the same muddle, and muddle makes a new one" {
+  var session = Session.new(7)
+  start = session.respond("look")
+  for line in ["jig", "zip2", "restart"] { _ = session.respond(line) }
+  expect session.respond("look") == start
+  _ = session.respond("muddle")
+  expect session.respond("look") != start
+}
+
+test "dressing the octopus wins" {
+  var session = Session.new(7)
+  expect session.reply(solution).contains("Eight sleeves, all right! You did it in 9 moves.")
+  expect not session.reply("jig jig'").contains("all right")
+}
+
+test "a refused line says why, and none of it is played" {
+  var session = Session.new(7)
+  expect session.reply("jig hop") == `The octopus doesn't know "hop". Type "look" or "help".`
+  expect session.reply("jig 2\u{1b}")
+    == "\"2\u{fffd}\" isn't a move. Write a name, then a count or ' if you like."
+  expect session.reply("undo 3") == `Write that as "undo".`
+  expect session.respond("look") == Session.new(7).respond("look")
+}
