@@ -2,26 +2,50 @@
 import ./notation { Move }
 
 // The words that begin a command, with their lines of the help.
-pub table Verb | usage: Str | purpose: Str {
-  look         | "look"     | "see the octopus and all that it knows"
-  undo         | "undo"     | "take back the last line of moves"
-  restart      | "restart"  | "go back to the start of this muddle"
-  muddle       | "muddle"   | "get a new muddle, with the same wriggles and tricks"
-  help         | "help"     | "show this"
-  quit         | "quit"     | "leave"
+pub table Verb | usage: Str          | purpose: Str {
+  try          | "try MOVES"         | "hear what some moves would do, without doing them"
+  do           | "do"                | "do the latest moves: those last tried or done"
+  name         | "name NAME = MOVES" | "make a trick. \"name NAME\" names the latest moves"
+  forget       | "forget NAME"       | "forget a trick"
+  look         | "look"              | "see the octopus and all that it knows"
+  undo         | "undo"              | "take back the last line of moves"
+  restart      | "restart"           | "go back to the start of this muddle"
+  muddle       | "muddle"            | "get a new muddle, with the same wriggles and tricks"
+  help         | "help"              | "show this"
+  quit         | "quit"              | "leave"
 }
 
-pub type Command = play(List<Move>) | look | undo | restart | muddle | help | quit
+pub type Command =
+  | play(List<Move>)
+  | play_latest
+  | summarize(List<Move>)
+  | define(name: Text, moves: List<Move>)
+  | define_latest(name: Text)
+  | forget(name: Text)
+  | look
+  | undo
+  | restart
+  | muddle
+  | help
+  | quit
 
 pub data BadUsage { verb: Verb }
+pub data BadName { word: Text }
 
 // A line that doesn't begin with a verb is a sequence to play. A blank line asks for nothing.
 pub fn parse(typed: Str) -> Command? {
   // Some keyboards curl an apostrophe.
-  words = typed.lower_ascii().replace("’", "'").words().map(word => Text(word))
+  line = typed.lower_ascii().replace("’", "'").replace("=", " = ")
+  words = line.words().list()
   first = try words.first()
-  verb = Verb.from_name(first) else return :play(notation.parse(words.join(" ")))
+  verb = Verb.from_name(first) else return :play(moves_in(words))
   match (verb, words[1..]) {
+    (:try, [_, ..]) => :summarize(moves_in(words[1..]))
+    (:do, []) => :play_latest
+    (:do, _) => :play(moves_in(words[1..]))
+    (:name, [name]) => :define_latest(trick_name(name))
+    (:name, [name, "=", _, ..]) => :define(trick_name(name), moves_in(words[3..]))
+    (:forget, [name]) => :forget(trick_name(name))
     (:look, []) => :look
     (:undo, []) => :undo
     (:restart, []) => :restart
@@ -30,4 +54,12 @@ pub fn parse(typed: Str) -> Command? {
     (:quit, []) => :quit
     else => fail BadUsage { verb }
   }
+}
+
+fn moves_in(words: [Str]) -> List<Move> { notation.parse(words.join(" ")) }
+
+// A trick that was named after a verb couldn't begin a line.
+fn trick_name(word: Str) -> Text {
+  if not notation.is_name(word) or Verb.from_name(word) is not none { fail BadName { word } }
+  word
 }

@@ -22,7 +22,7 @@ const opening_of_seed_7 = """
     waggle moves arms 3>8>6>7>4>3, then turns cuff 3
     zip    moves arms 1>2>5>8>7>1, then turns cuff 2
 
-  Type a few wriggles, or "help".
+  Type "flop jig" to move, "try flop jig" to think first, or "help".
 
 
   """

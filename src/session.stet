@@ -1,14 +1,21 @@
 // The conversation with the player: a line comes in, and lines go out.
 import printf
-import ./book { BookError }
-import ./command { BadUsage, Command }
+import ./book { BookError, NamedTrick }
+import ./command { BadName, BadUsage, Command }
 import ./game { Game }
 import ./help
 import ./notation { BadMove, Move, written }
 import ./picture
 import ./summary
 
-pub type Session { seed: Int, game: Game, pub readonly is_over: Bool = false }
+pub type Session {
+  seed: Int,
+  game: Game,
+  latest: List<Move>? = none,  // The moves that a bare "do" or "name" refers to.
+  pub readonly is_over: Bool = false,
+}
+
+const no_latest = "There are no moves to go by yet. Try some first."
 
 pub fn Session.new(seed: Int) -> Session { Session { seed, game: Game.new(seed) } }
 
@@ -19,7 +26,9 @@ pub fn Session.welcome(self) -> List<Text> {
     "",
   ]
 
-  title + @look() + ["", "Type a few wriggles, or \"help\"."]
+  moves = "{@game.known.dealt[0].name} {@game.known.dealt[1].name}"
+  hint = "Type \"{moves}\" to move, \"try {moves}\" to think first, or \"help\"."
+  title + @look() + ["", hint]
 }
 
 // A line that's refused changes nothing.
@@ -28,19 +37,23 @@ pub fn Session.respond(edit self, line: Str) -> List<Text> {
     asked = command.parse(line) else return []
     @obey(asked)
   } catch problem {
-    [
-      match problem {
-        BadMove(bad) => bad_move_message(bad)
-        BadUsage(bad) => "Write that as \"{bad.verb.usage}\"."
-        BookError(error) => book_error_message(error)
-      },
-    ]
+    match problem {
+      BadMove(bad) => [bad_move_message(bad)]
+      BadName(bad) => [bad_name_message(bad)]
+      BadUsage(bad) => ["Write that as \"{bad.verb.usage}\"."]
+      BookError(error) => [book_error_message(error)]
+    }
   }
 }
 
 fn Session.obey(edit self, asked: Command) -> List<Text> {
   match asked {
     :play(moves) => @play(moves)
+    :play_latest => @play(@latest else return [no_latest])
+    :summarize(moves) => @summarize(moves)
+    :define(name, moves) => @define(name, moves)
+    :define_latest(name) => @define(name, @latest else return [no_latest])
+    :forget(name) => @forget(name)
     :look => @look()
     :undo => {
       moves = @game.undo() else return ["There's nothing to undo."]
@@ -65,6 +78,7 @@ fn Session.obey(edit self, asked: Command) -> List<Text> {
 fn Session.play(edit self, moves: [Move]) -> List<Text> {
   was_won = @game.is_won()
   @game.play(moves)
+  @latest = moves
   if was_won or not @game.is_won() { return picture.sleeves(@game.position.effect) }
   picture.octopus(@game.position.effect) + [
     "Eight sleeves, all right! You did it in {@game.move_count().with_noun("move", "moves")}.",
@@ -72,12 +86,40 @@ fn Session.play(edit self, moves: [Move]) -> List<Text> {
   ]
 }
 
+fn Session.summarize(edit self, moves: [Move]) -> List<Text> {
+  claim identical(@game, old @game)
+
+  effect = @game.known.combine(moves).effect
+  @latest = moves
+  summary.in_full(effect, @game.position.effect)
+}
+
+fn Session.define(edit self, name: Str, moves: [Move]) -> List<Text> {
+  @game.define(name, moves)
+  ["The octopus has learned a trick."] + trick_lines(name, @game.known.tricks[name])
+}
+
+fn Session.forget(edit self, name: Str) -> List<Text> {
+  @game.forget(name)
+
+  // The name may be given to another trick, which would change what the latest moves mean.
+  if @latest is some(moves) and moves.any(move => move.name == name) { @latest = none }
+  ["The octopus has forgotten \"{name}\"."]
+}
+
 fn Session.look(self) -> List<Text> {
   wriggles = @game.known.dealt.map(wriggle => {
     "  {wriggle.name.pad_end(7)}{summary.in_brief(wriggle.effect)}"
   })
 
-  picture.octopus(@game.position.effect) + ["", "Its wriggles:"] + wriggles
+  var lines = picture.octopus(@game.position.effect) + ["", "Its wriggles:"] + wriggles
+  if not @game.known.tricks.is_empty() { lines.push("Your tricks:") }
+  for name, named in @game.known.tricks { lines += trick_lines(name, named) }
+  lines
+}
+
+fn trick_lines(name: Str, named: NamedTrick) -> List<Text> {
+  ["  {name} = {written(named.moves)}", "         {summary.in_brief(named.trick.effect)}"]
 }
 
 fn Session.with_sleeves(self, news: Text) -> List<Text> {
@@ -87,6 +129,11 @@ fn Session.with_sleeves(self, news: Text) -> List<Text> {
 fn bad_move_message(bad: BadMove) -> Text {
   shown = printf.replace_control_chars(bad.word)
   "\"{shown}\" isn't a move. Write a name, then a count or ' if you like."
+}
+
+fn bad_name_message(bad: BadName) -> Text {
+  shown = printf.replace_control_chars(bad.word)
+  "\"{shown}\" can't name a trick. Use a to z and hyphens, and not a command."
 }
 
 fn book_error_message(error: BookError) -> Text {

@@ -40,3 +40,44 @@ test "a refused line says why, and none of it is played" {
   expect session.reply("undo 3") == `Write that as "undo".`
   expect session.respond("look") == Session.new(7).respond("look")
 }
+
+test "try describes moves without doing them, and do then does them" {
+  var session = Session.new(7)
+  expect session.respond("try jig4 jig") == [
+    "It moves arms 2>3>6>7>2, then turns cuffs 3, 6 and 7.",
+    "It leaves sleeves 1, 4, 5 and 8 alone.",
+    "Done 8 times, it changes nothing.",
+    "From here it would neither fix nor spoil a sleeve.",
+  ]
+  expect session.respond("look") == Session.new(7).respond("look")
+  expect session.respond("do") == Session.new(7).respond("jig5")
+}
+
+test "a named trick is listed, counts as one move and outlasts the muddle" {
+  var session = Session.new(7)
+  _ = session.respond("name dress = {solution}")
+  expect session.reply("dress").contains("You did it in 1 move.")
+  _ = session.respond("muddle")
+  expect session.reply("look").contains("Your tricks:\n  dress = {solution}\n")
+}
+
+test "a bare name takes the latest moves" {
+  var session = Session.new(7)
+  expect session.reply(each("name tuck", "do")) == no_latest
+  _ = session.respond(each("jig4", "try jig4"))
+  _ = session.respond("try hop")
+  expect session.respond("name tuck") == [
+    "The octopus has learned a trick.",
+    "  tuck = jig4",
+    "         moves no arms, and turns cuffs 2, 3, 6 and 7",
+  ]
+}
+
+test "the latest moves don't outlive a trick that they use" {
+  var session = Session.new(7)
+  for line in ["name tuck = jig", "try tuck", "forget tuck", "name tuck = zip"] {
+    _ = session.respond(line)
+  }
+
+  expect session.reply("do") == no_latest
+}
