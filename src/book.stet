@@ -54,6 +54,9 @@ pub fn Book.knows(self, name: Str) -> Bool {
   @dealt.any(wriggle => wriggle.name == name) or @tricks.has(name)
 }
 
+// The wriggles come first, and then the tricks from the oldest.
+pub fn Book.names(self) -> List<Text> { @dealt.map(wriggle => wriggle.name) + @tricks.keys() }
+
 fn Book.find(self, name: Str) -> Trick? {
   claim (result is not none) == @knows(name)
   claim if result is some(found) {
@@ -86,6 +89,12 @@ pub fn Book.combine(self, moves: [Move]) -> Trick {
   }
 
   whole
+}
+
+// This is for a move that the program chose from the book, and not for one that was typed.
+pub fn Book.effect_of(self, move: Move) -> Arrangement {
+  found = @combine([move]) catch _ { panic("the move is in the book") }
+  found.effect
 }
 
 pub fn Book.define(edit self, name: Str, moves: [Move]) {
