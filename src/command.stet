@@ -1,12 +1,14 @@
 // What a typed line asks for.
+import ./arrangement { Sleeve }
 import ./notation { Move }
 
 // The words that begin a command, with their lines of the help.
 pub table Verb | usage: Str          | purpose: Str {
   try          | "try MOVES"         | "hear what some moves would do, without doing them"
-  do           | "do"                | "do the latest moves: those last tried or done"
+  do           | "do"                | "do the latest moves: those last tried, taught or done"
   name         | "name NAME = MOVES" | "make a trick. \"name NAME\" names the latest moves"
   forget       | "forget NAME"       | "forget a trick"
+  teach        | "teach [SLEEVE]"    | "learn to fix a sleeve and keep those that are done"
   look         | "look"              | "see the octopus and all that it knows"
   undo         | "undo"              | "take back the last line of moves"
   restart      | "restart"           | "go back to the start of this muddle"
@@ -22,6 +24,7 @@ pub type Command =
   | define(name: Text, moves: List<Move>)
   | define_latest(name: Text)
   | forget(name: Text)
+  | teach(Sleeve?)
   | look
   | undo
   | restart
@@ -31,6 +34,7 @@ pub type Command =
 
 pub data BadUsage { verb: Verb }
 pub data BadName { word: Text }
+pub data BadSleeve {}
 
 // A line that doesn't begin with a verb is a sequence to play. A blank line asks for nothing.
 pub fn parse(typed: Str) -> Command? {
@@ -46,6 +50,8 @@ pub fn parse(typed: Str) -> Command? {
     (:name, [name]) => :define_latest(trick_name(name))
     (:name, [name, "=", _, ..]) => :define(trick_name(name), moves_in(words[3..]))
     (:forget, [name]) => :forget(trick_name(name))
+    (:teach, []) => :teach(none)
+    (:teach, [number]) => :teach(sleeve_numbered(number) else fail BadSleeve {})
     (:look, []) => :look
     (:undo, []) => :undo
     (:restart, []) => :restart
@@ -57,6 +63,8 @@ pub fn parse(typed: Str) -> Command? {
 }
 
 fn moves_in(words: [Str]) -> List<Move> { notation.parse(words.join(" ")) }
+
+fn sleeve_numbered(word: Str) -> Sleeve? { Sleeve.of(try word.parse_digits(10) - 1) }
 
 // A trick that was named after a verb couldn't begin a line.
 fn trick_name(word: Str) -> Text {

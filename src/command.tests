@@ -19,3 +19,9 @@ test "a trick's name can't be mistaken for a count, a mark or a command" {
   word = each("tuck2", "tuck'", "-", "undo", "try")
   expect parse("name {word} = flop") fails BadName { word }
 }
+
+test "a lesson is for a sleeve from 1 to 8, or for any" {
+  expect parse("teach") == Command.teach(none)
+  expect parse("teach 1") == Command.teach(0) and parse("teach 8") == Command.teach(7)
+  expect parse("teach {each("0", "9", "-1", "me", "99999999999999999999")}") fails BadSleeve {}
+}

@@ -21,8 +21,17 @@ pub fn lines(known: Book) -> List<Text> {
     entry("{one}2", "twice"),
   ]
 
+  tips = """
+
+    Where tricks come from:
+      If wriggles A and B share just one sleeve, "A B A' B'" moves only three arms.
+      "A T A'" does trick T, but to the arms that A brings into its reach.
+      Repeat something until its arms are back, and its cuffs may not be.
+    """
   commands = Verb.all.map(verb => entry(verb.usage, verb.purpose))
-  rules.lines().map(line => Text(line)) + examples + ["", "Commands:"] + commands
+  lines_of(rules) + examples + ["", "Commands:"] + commands + lines_of(tips)
 }
+
+fn lines_of(text: Str) -> List<Text> { text.lines().map(line => Text(line)) }
 
 fn entry(usage: Str, purpose: Str) -> Text { "  {usage.pad_end(19)}{purpose}" }

@@ -3,7 +3,9 @@ import ./arrangement { Arrangement, Sleeve, all_sleeves, dressed }
 import ./book { Book }
 import ./game { Game }
 import ./notation { Move }
+import ./picture
 import ./search
+import ./summary
 
 pub data Lesson { sleeve: Sleeve, kept: List<Sleeve>, moves: List<Move> }
 
@@ -18,6 +20,27 @@ pub fn easiest(game: Game) -> Lesson? {
   undone = all_sleeves.filter(sleeve => not game.position.effect.is_done(sleeve))
   lessons = undone.map(sleeve => for_sleeve(game, sleeve))
   lessons.min_by(lesson => lesson.moves.size)
+}
+
+// Gives the trick and its promise, and shows how the arms that matter get home.
+pub fn Lesson.explained(self, game: Game) -> List<Text> {
+  position = game.position.effect
+  var effect = dressed()
+  var stops: List<(Text, Arrangement)> = [("now", position)]
+  for move in @moves {
+    effect = effect.then(game.known.effect_of(move))
+    stops.push((move.written(), position.then(effect)))
+  }
+
+  keeping = if @kept.is_empty() { "" } else { " and keep {summary.listed("sleeve", @kept)}" }
+  heading: List<Text> = [
+    "To fix sleeve {summary.label(@sleeve)}{keeping}:",
+    "  {notation.written(@moves)}",
+    "It {summary.in_brief(effect)}.",
+    "Watch where it takes the arms that matter:",
+  ]
+
+  heading + picture.journey(stops, @kept + [@sleeve])
 }
 
 fn fewest_moves(game: Game, goal: [Sleeve]) -> List<Move> {

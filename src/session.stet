@@ -1,9 +1,11 @@
 // The conversation with the player: a line comes in, and lines go out.
 import printf
+import ./arrangement { Sleeve }
 import ./book { BookError, NamedTrick }
-import ./command { BadName, BadUsage, Command }
+import ./command { BadName, BadSleeve, BadUsage, Command }
 import ./game { Game }
 import ./help
+import ./lesson
 import ./notation { BadMove, Move, written }
 import ./picture
 import ./summary
@@ -40,6 +42,7 @@ pub fn Session.respond(edit self, line: Str) -> List<Text> {
     match problem {
       BadMove(bad) => [bad_move_message(bad)]
       BadName(bad) => [bad_name_message(bad)]
+      BadSleeve(_) => ["The sleeves are numbered from 1 to 8."]
       BadUsage(bad) => ["Write that as \"{bad.verb.usage}\"."]
       BookError(error) => [book_error_message(error)]
     }
@@ -54,6 +57,7 @@ fn Session.obey(edit self, asked: Command) -> List<Text> {
     :define(name, moves) => @define(name, moves)
     :define_latest(name) => @define(name, @latest else return [no_latest])
     :forget(name) => @forget(name)
+    :teach(sleeve) => @teach(sleeve)
     :look => @look()
     :undo => {
       moves = @game.undo() else return ["There's nothing to undo."]
@@ -105,6 +109,21 @@ fn Session.forget(edit self, name: Str) -> List<Text> {
   // The name may be given to another trick, which would change what the latest moves mean.
   if @latest is some(moves) and moves.any(move => move.name == name) { @latest = none }
   ["The octopus has forgotten \"{name}\"."]
+}
+
+fn Session.teach(edit self, wanted: Sleeve?) -> List<Text> {
+  claim identical(@game, old @game)
+
+  taught = match wanted {
+    some(sleeve) if @game.position.effect.is_done(sleeve) => {
+      return ["Sleeve {summary.label(sleeve)} is already done."]
+    }
+    some(sleeve) => lesson.for_sleeve(@game, sleeve)
+    none => lesson.easiest(@game) else return ["Every sleeve is done. Type \"muddle\" for more."]
+  }
+
+  @latest = taught.moves
+  taught.explained(@game) + ["Type \"do\" to do it, or \"name NAME\" to keep it as a trick."]
 }
 
 fn Session.look(self) -> List<Text> {

@@ -1,4 +1,4 @@
-// These all play seed 7, whose opening screen is in main.tests.
+// Most of these play seed 7, whose opening screen is in main.tests.
 
 // This was found by another program, from what the opening screen shows.
 const solution = "jig' jig' waggle flop' waggle jig jig flop' zip"
@@ -80,4 +80,35 @@ test "the latest moves don't outlive a trick that they use" {
   }
 
   expect session.reply("do") == no_latest
+}
+
+test "a lesson gives its promise and follows the arms, and do then does it" {
+  var session = Session.new(12)
+  _ = session.respond("waggle3")
+  expect session.respond(each("teach", "teach 3")) == [
+    "To fix sleeve 3 and keep sleeve 4:",
+    "  zip2 waggle2'",
+    "It moves arms 1>2>3>5>8>1, then turns cuffs 1 and 3.",
+    "Watch where it takes the arms that matter:",
+    "  sleeve   |1|  |2|  |3|  |4|  |5|  |6|  |7|  |8|",
+    "  now       .   #3#   .   *4*   .    .    .    .",
+    "  zip2      .    .   *3*   .    .    4    .    .",
+    "  waggle2'  .    .   *3*  *4*   .    .    .    .",
+    `Type "do" to do it, or "name NAME" to keep it as a trick.`,
+  ]
+  expect session.reply("do").contains("*3*  *4*")
+}
+
+test "there's no lesson for what's already done" {
+  var session = Session.new(7)
+  _ = session.respond(solution)
+  expect session.reply("teach 5") == "Sleeve 5 is already done."
+  expect session.reply("teach") == `Every sleeve is done. Type "muddle" for more.`
+}
+
+test "the help fits a terminal, and names every command" {
+  var session = Session.new(7)
+  help_lines = session.respond("help")
+  expect help_lines.all(line => line.size <= 80)
+  expect command.Verb.all.all(verb => help_lines.any(line => line.starts_with("  {verb.name} ")))
 }
