@@ -1,7 +1,7 @@
 // All that the octopus knows by name: the wriggles that it was dealt, and the player's tricks.
-import ./arrangement { Arrangement }
+import ./arrangement { Arrangement, dressed }
 import ./notation { Move }
-import ./trick { Trick, repetitions, retraced }
+import ./trick { Trick, performed, repetitions, retraced }
 
 pub data Wriggle { name: Text, effect: Arrangement }
 
@@ -93,6 +93,8 @@ pub fn Book.combine(self, moves: [Move]) -> Trick {
 
 // This is for a move that the program chose from the book, and not for one that was typed.
 pub fn Book.effect_of(self, move: Move) -> Arrangement {
+  claim @knows(move.name) and result == performed(dressed(), @spelled_out([move]))
+
   found = @combine([move]) catch _ { panic("the move is in the book") }
   found.effect
 }

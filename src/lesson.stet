@@ -6,17 +6,38 @@ import ./notation { Move }
 import ./picture
 import ./search
 import ./summary
+import ./trick { performed }
 
 pub data Lesson { sleeve: Sleeve, kept: List<Sleeve>, moves: List<Move> }
 
+// The octopus knows the moves, and their wriggles, done one at a time, leave these sleeves done.
+spec fn fixes(game: Game, moves: [Move], sleeves: [Sleeve]) -> Bool {
+  after = performed(game.position.effect, game.known.spelled_out(moves))
+  (every move in moves { game.known.knows(move.name) })
+    and every sleeve in sleeves { after.is_done(sleeve) }
+}
+
+// A lesson promises to keep exactly the sleeves that are done, and does all that it promises.
+spec fn Lesson.is_honest(self, game: Game) -> Bool {
+  fixes(game, @moves, @kept + [@sleeve])
+    and every sleeve in all_sleeves { @kept.has(sleeve) == game.position.effect.is_done(sleeve) }
+}
+
 // The moves are as few as they can be, and may use the player's own tricks.
 pub fn for_sleeve(game: Game, sleeve: Sleeve) -> Lesson {
+  claim result.sleeve == sleeve and result.is_honest(game)
+
   kept = game.position.effect.done_sleeves()
   Lesson { sleeve, kept, moves: fewest_moves(game, kept + [sleeve]) }
 }
 
 // Returns none if every sleeve is done.
 pub fn easiest(game: Game) -> Lesson? {
+  claim (result is none) == every sleeve in all_sleeves { game.position.effect.is_done(sleeve) }
+  claim if result is some(lesson) {
+    not game.position.effect.is_done(lesson.sleeve) and lesson.is_honest(game)
+  }
+
   undone = all_sleeves.filter(sleeve => not game.position.effect.is_done(sleeve))
   lessons = undone.map(sleeve => for_sleeve(game, sleeve))
   lessons.min_by(lesson => lesson.moves.size)
@@ -44,17 +65,35 @@ pub fn Lesson.explained(self, game: Game) -> List<Text> {
 }
 
 fn fewest_moves(game: Game, goal: [Sleeve]) -> List<Move> {
+  claim fixes(game, result, goal)
+
   choices = every_move(game.known)
   effects = choices.map(choice => choice.effect)
   route = search.shortest_route(game.position.effect, effects, goal)
     else panic("a game can always be won")
-  route.map(at => choices[at].move)
+  var moves = List<Move>()
+  for at, chosen in route {
+    invariant every move in moves { game.known.knows(move.name) }
+    invariant performed(game.position.effect, game.known.spelled_out(moves))
+      == search.followed(game.position.effect, effects, route[..at])
+
+    proof one_more_move(game.known, game.position.effect, moves, choices[chosen].move)
+    moves.push(choices[chosen].move)
+  }
+
+  moves
 }
 
 data Choice { move: Move, effect: Arrangement }
 
+spec fn Choice.is_in(self, known: Book) -> Bool {
+  known.knows(@move.name) and @effect == performed(dressed(), known.spelled_out([@move]))
+}
+
 // Each different thing that one move can do, written in its simplest way.
 fn every_move(known: Book) -> List<Choice> {
+  claim every choice in result { choice.is_in(known) }
+
   var choices = List<Choice>(), seen = Set.of([dressed()])
   for name in known.names() {
     var times = 1
@@ -71,4 +110,13 @@ fn every_move(known: Book) -> List<Choice> {
   }
 
   choices
+}
+
+proof fn one_more_move(known: Book, start: Arrangement, moves: [Move], move: Move) {
+  claim performed(start, known.spelled_out(moves + [move]))
+    == performed(start, known.spelled_out(moves))
+      .then(performed(dressed(), known.spelled_out([move])))
+
+  trick.performed_in_two_parts(start, known.spelled_out(moves), known.spelled_out([move]))
+  trick.performed_as_one(performed(start, known.spelled_out(moves)), known.spelled_out([move]))
 }

@@ -88,7 +88,7 @@ pub proof fn retracing_undoes(start: Arrangement, wriggles: [Arrangement]) {
   }
 }
 
-proof fn performed_as_one(start: Arrangement, wriggles: [Arrangement]) {
+pub proof fn performed_as_one(start: Arrangement, wriggles: [Arrangement]) {
   claim performed(start, wriggles) == start.then(performed(dressed(), wriggles))
 
   arrangement.dressed_changes_nothing(start)
@@ -99,7 +99,11 @@ proof fn performed_as_one(start: Arrangement, wriggles: [Arrangement]) {
   }
 }
 
-proof fn performed_in_two_parts(start: Arrangement, first: [Arrangement], second: [Arrangement]) {
+pub proof fn performed_in_two_parts(
+  start: Arrangement,
+  first: [Arrangement],
+  second: [Arrangement],
+) {
   claim performed(start, first + second) == performed(performed(start, first), second)
 
   if second.size > 0 {
