@@ -77,10 +77,7 @@ pub fn Book.combine(self, moves: [Move]) -> Trick {
   claim if succeeds { are_all_dealt(result.wriggles, @dealt) }
 
   var whole = Trick.nothing()
-  for at, move in moves {
-    invariant whole.wriggles == @spelled_out(moves[..at])
-    invariant are_all_dealt(whole.wriggles, @dealt)
-
+  for move in moves {
     found = @find(move.name) else fail BookError.unknown(move.name)
     once = if move.is_backwards { found.backwards() } else { found }
     proof retracing_stays_dealt(found.wriggles, @dealt)

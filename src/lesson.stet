@@ -73,7 +73,6 @@ fn fewest_moves(game: Game, goal: [Sleeve]) -> List<Move> {
     else panic("a game can always be won")
   var moves = List<Move>()
   for at, chosen in route {
-    invariant every move in moves { game.known.knows(move.name) }
     invariant performed(game.position.effect, game.known.spelled_out(moves))
       == search.followed(game.position.effect, effects, route[..at])
 

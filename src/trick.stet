@@ -35,7 +35,6 @@ pub fn Trick.nothing() -> Trick {
 pub fn Trick.of_wriggle(wriggle: Arrangement) -> Trick {
   claim result.wriggles == [wriggle] and result.effect == wriggle
 
-  proof arrangement.dressed_changes_nothing(wriggle)
   Trick { effect: wriggle, wriggles: proof_only([wriggle]) }
 }
 
@@ -91,7 +90,6 @@ pub proof fn retracing_undoes(start: Arrangement, wriggles: [Arrangement]) {
 pub proof fn performed_as_one(start: Arrangement, wriggles: [Arrangement]) {
   claim performed(start, wriggles) == start.then(performed(dressed(), wriggles))
 
-  arrangement.dressed_changes_nothing(start)
   if wriggles.last() is some(last) {
     earlier = wriggles[..wriggles.size - 1]
     performed_as_one(start, earlier)
