@@ -17,3 +17,23 @@
 5. Whenever I ask, I'm taught a trick that fixes the sleeve and keeps all those that I've done.
 6. A summary tells the truth about a sequence, and asking for one doesn't move the octopus.
 7. The same seed deals the same puzzle.
+
+## Other rules that a player would notice
+- A sleeve is done when it holds its own arm and is the right way out.
+- A wriggle sends three to five arms around one ring, and then turns one or two cuffs on that ring.
+- The dealt wriggles can bring any arm to any sleeve. No two have the same sleeves, some pair shares
+  just one, and at least one turns a single cuff.
+- A muddle has two to six sleeves inside out. The seed also decides the muddles that `muddle` gives.
+- A seed is any whole number that fits in 64 signed bits. A count is one from 1 up.
+- Each word of a sequence is one move, even a trick or `jig3`. That's how a win is counted, and how
+  a lesson is shortest. Moves that were undone don't count.
+- A lesson may use your tricks, and may disturb done sleeves along the way. Its promise is about the
+  position in which you asked. Of equally easy sleeves, `teach` picks the lowest.
+- Capitals don't matter. A name is a letter and then letters or hyphens, and can't be a command.
+- A name that's in use has to be forgotten before it's given again, and a trick can't be forgotten
+  while another is written in terms of it.
+- A bare `do` or `name NAME` means the moves that were last tried, taught or done. Forgetting a
+  trick that they use forgets them too.
+- A line with a mistake is refused whole, with a reason on standard output, and the game goes on.
+- There's no prompt: a blank line ends each reply. The game goes on after a win, until `quit` or the
+  end of the input, and exits with 0. A bad option or unreadable input exits with 2.
