@@ -4,8 +4,6 @@
 // dressed octopus arranged that way. So `position.then(effect)` makes a move, and
 // `first.then(second)` combines two.
 
-import arrays
-
 pub const sleeve_count = 8
 
 // These count from 0, and the player sees them counted from 1. Arm n belongs in sleeve n.
@@ -13,6 +11,15 @@ pub type Sleeve = Int where 0 <= it < sleeve_count
 pub type Arm = Sleeve
 
 pub const all_sleeves: [Sleeve; 8] = [0, 1, 2, 3, 4, 5, 6, 7]
+
+// Builds an array with an item for each sleeve, or for each arm.
+pub fn per_sleeve<T: Plain>(item: fn(Sleeve) -> T) -> [T; 8] {
+  claim every sleeve in 0..sleeve_count { identical(result[sleeve], item(sleeve)) }
+
+  var items = [item(0); 8]
+  for sleeve in 1..sleeve_count { items[sleeve] = item(sleeve) }
+  items
+}
 
 pub type Arrangement {
   pub readonly arm_in: [Arm; 8],
@@ -35,7 +42,7 @@ pub fn dressed() -> Arrangement {
 pub fn cycle(ring: [Sleeve], cuffs: [Sleeve]) -> Arrangement {
   var effect = dressed()
   for at in 1..ring.size { effect = effect.then(exchange(ring[0], ring[at])) }
-  Arrangement { ..effect, is_inside_out: arrays.map(all_sleeves, sleeve => cuffs.has(sleeve)) }
+  Arrangement { ..effect, is_inside_out: per_sleeve(sleeve => cuffs.has(sleeve)) }
 }
 
 fn exchange(one: Sleeve, other: Sleeve) -> Arrangement {
@@ -47,9 +54,9 @@ fn exchange(one: Sleeve, other: Sleeve) -> Arrangement {
 // An arm carries its twist along to its new sleeve, where the effect may turn it again.
 pub fn Arrangement.then(self, effect: Arrangement) -> Arrangement {
   Arrangement {
-    arm_in: arrays.map(effect.arm_in, source => @arm_in[source]),
-    sleeve_of: arrays.map(@sleeve_of, sleeve => effect.sleeve_of[sleeve]),
-    is_inside_out: arrays.map(all_sleeves, sleeve => {
+    arm_in: per_sleeve(sleeve => @arm_in[effect.arm_in[sleeve]]),
+    sleeve_of: per_sleeve(arm => effect.sleeve_of[@sleeve_of[arm]]),
+    is_inside_out: per_sleeve(sleeve => {
       @is_inside_out[effect.arm_in[sleeve]] != effect.is_inside_out[sleeve]
     }),
   }
@@ -61,7 +68,7 @@ pub fn Arrangement.backwards(self) -> Arrangement {
   Arrangement {
     arm_in: @sleeve_of,
     sleeve_of: @arm_in,
-    is_inside_out: arrays.map(@sleeve_of, sleeve => @is_inside_out[sleeve]),
+    is_inside_out: per_sleeve(arm => @is_inside_out[@sleeve_of[arm]]),
   }
 }
 

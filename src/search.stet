@@ -2,8 +2,7 @@
 //
 // There are up to ten million arrangements, so the search works from both ends at once, and only
 // has to visit a small fraction before the two sides meet.
-import arrays
-import ./arrangement { Arm, Arrangement, Sleeve, all_sleeves, dressed }
+import ./arrangement { Arm, Arrangement, Sleeve, dressed, per_sleeve }
 
 // The moves to make, as positions in a list of effects.
 pub type Route = List<Size>
@@ -17,7 +16,7 @@ pub spec fn followed(start: Arrangement, effects: [Arrangement], route: [Size]) 
 type Whereabouts = [u8; 8]
 
 fn whereabouts(position: Arrangement, goal: [Sleeve]) -> Whereabouts {
-  arrays.map(all_sleeves, arm => {
+  per_sleeve(arm => {
     sleeve = position.sleeve_of[arm]
     twist = if position.is_inside_out[sleeve] { 1 } else { 0 }
     if goal.has(arm) { u8(2 * sleeve + twist) } else { u8(0) }
