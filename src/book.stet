@@ -17,6 +17,9 @@ pub type Book { pub readonly dealt: List<Wriggle>, pub readonly tricks: Map<Text
   // No trick can do anything that the dealt wriggles can't.
   claim every _, named in @tricks { are_all_dealt(named.trick.wriggles, @dealt) }
 
+  // No wriggle hides a trick by having its name.
+  claim every wriggle in @dealt { not @tricks.has(wriggle.name) }
+
 // Each of the wriggles is a dealt one, forwards or backwards.
 pub spec fn are_all_dealt(wriggles: [Arrangement], dealt: [Wriggle]) -> Bool {
   every wriggle in wriggles { is_dealt(wriggle, dealt) }
@@ -44,8 +47,46 @@ pub spec fn Book.wriggles_named(self, name: Str) -> [Arrangement] {
   if @tricks.get(name) is some(named) { named.trick.wriggles } else { [] }
 }
 
+pub spec fn Book.knows_all(self, moves: [Move]) -> Bool {
+  every move in moves { @knows(move.name) }
+}
+
+pub spec fn Book.can_define(self, name: Str, moves: [Move]) -> Bool {
+  not @knows(name) and @knows_all(moves)
+}
+
+// The name is a trick's, and no trick is written in terms of it.
+pub spec fn Book.can_forget(self, name: Str) -> Bool {
+  @tricks.has(name) and every _, named in @tricks {
+    every move in named.moves { move.name != name }
+  }
+}
+
+// The name stands for exactly these moves, as the earlier book understood them.
+pub spec fn Book.has_learned(self, earlier: Book, name: Str, moves: [Move]) -> Bool {
+  @tricks.get(name) is some(named)
+    and named.moves == moves
+    and @wriggles_named(name) == earlier.spelled_out(moves)
+    and @agrees_except_on(earlier, name)
+}
+
+pub spec fn Book.has_forgotten(self, earlier: Book, name: Str) -> Bool {
+  not @knows(name) and @agrees_except_on(earlier, name)
+}
+
+// Every other name is known to both books or to neither, and means the same in both.
+pub spec fn Book.agrees_except_on(self, earlier: Book, name: Str) -> Bool {
+  @dealt == earlier.dealt and every other: Text {
+    if other != name {
+      @knows(other) == earlier.knows(other)
+        and @wriggles_named(other) == earlier.wriggles_named(other)
+        and identical(@tricks.get(other), earlier.tricks.get(other))
+    }
+  }
+}
+
 pub fn Book.new(take dealt: List<Wriggle>) -> Book {
-  claim result.dealt == old dealt
+  claim result.dealt == old dealt and result.tricks.is_empty()
 
   Book { dealt, tricks: Map() }
 }
@@ -72,7 +113,7 @@ fn Book.find(self, name: Str) -> Trick? {
 
 // Turns a sequence into one trick.
 pub fn Book.combine(self, moves: [Move]) -> Trick {
-  claim succeeds == every move in moves { @knows(move.name) }
+  claim succeeds == @knows_all(moves)
   claim if succeeds { result.wriggles == @spelled_out(moves) }
   claim if succeeds { are_all_dealt(result.wriggles, @dealt) }
 
@@ -97,19 +138,8 @@ pub fn Book.effect_of(self, move: Move) -> Arrangement {
 }
 
 pub fn Book.define(edit self, name: Str, moves: [Move]) {
-  claim succeeds
-    == (not (old self).knows(name) and every move in moves { (old self).knows(move.name) })
-
-  // The name stands for exactly these moves, and every other name means what it did.
-  claim if succeeds {
-    @knows(name) and @wriggles_named(name) == (old self).spelled_out(moves)
-  }
-
-  claim every other: Text {
-    other == name or @wriggles_named(other) == (old self).wriggles_named(other)
-  }
-
-  claim @dealt == old @dealt
+  claim succeeds == (old self).can_define(name, moves)
+  claim if succeeds { @has_learned(old self, name, moves) }
   claim if fails { identical(self, old self) }
 
   if @knows(name) { fail BookError.taken(name) }
@@ -118,11 +148,8 @@ pub fn Book.define(edit self, name: Str, moves: [Move]) {
 
 // A trick stays as long as another is written in terms of it, so that what's listed stays true.
 pub fn Book.forget(edit self, name: Str) {
-  claim every other: Text {
-    other == name or @wriggles_named(other) == (old self).wriggles_named(other)
-  }
-
-  claim @dealt == old @dealt
+  claim succeeds == (old self).can_forget(name)
+  claim if succeeds { @has_forgotten(old self, name) }
   claim if fails { identical(self, old self) }
 
   if not @knows(name) { fail BookError.unknown(name) }

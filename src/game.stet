@@ -48,7 +48,7 @@ pub fn Game.muddle_again(edit self) {
 }
 
 pub fn Game.play(edit self, moves: [Move]) {
-  claim succeeds == every move in moves { (old @known).knows(move.name) }
+  claim succeeds == (old @known).knows_all(moves)
   claim if succeeds {
     @position.effect == performed(old @position.effect, (old @known).spelled_out(moves))
   }
@@ -73,9 +73,29 @@ pub fn Game.restart(edit self) {
   @turns.clear()
 }
 
-pub fn Game.define(edit self, name: Str, moves: [Move]) { @known.define(name, moves) }
+pub fn Game.define(edit self, name: Str, moves: [Move]) {
+  claim succeeds == (old @known).can_define(name, moves)
+  claim if succeeds { @known.has_learned(old @known, name, moves) }
+  claim if fails { identical(self, old self) }
+  claim @differs_only_in_book(old self)
 
-pub fn Game.forget(edit self, name: Str) { @known.forget(name) }
+  @known.define(name, moves)
+}
+
+pub fn Game.forget(edit self, name: Str) {
+  claim succeeds == (old @known).can_forget(name)
+  claim if succeeds { @known.has_forgotten(old @known, name) }
+  claim if fails { identical(self, old self) }
+  claim @differs_only_in_book(old self)
+
+  @known.forget(name)
+}
+
+pub spec fn Game.differs_only_in_book(self, earlier: Game) -> Bool {
+  identical(@position, earlier.position)
+    and identical(@turns, earlier.turns)
+    and identical(@rng, earlier.rng)
+}
 
 pub fn Game.is_won(self) -> Bool { @position.effect == dressed() }
 

@@ -37,3 +37,14 @@ test "a turn can be undone after its trick is forgotten" {
   game.forget("tuck")
   expect game.undo() is not none and game.position.effect == start
 }
+
+test "a forgotten name is gone, and can be given to another trick" {
+  var game = Game.new(1)
+  tuck = Move { name: "tuck" }
+  game.define("tuck", [game.first_wriggle()])
+  game.forget("tuck")
+  expect game.play([tuck]) fails book.BookError.unknown("tuck")
+
+  game.define("tuck", [game.last_wriggle()])
+  expect game.known.effect_of(tuck) == game.known.effect_of(game.last_wriggle())
+}

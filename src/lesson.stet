@@ -13,8 +13,7 @@ pub data Lesson { sleeve: Sleeve, kept: List<Sleeve>, moves: List<Move> }
 // The octopus knows the moves, and their wriggles, done one at a time, leave these sleeves done.
 spec fn fixes(game: Game, moves: [Move], sleeves: [Sleeve]) -> Bool {
   after = performed(game.position.effect, game.known.spelled_out(moves))
-  (every move in moves { game.known.knows(move.name) })
-    and every sleeve in sleeves { after.is_done(sleeve) }
+  game.known.knows_all(moves) and every sleeve in sleeves { after.is_done(sleeve) }
 }
 
 // A lesson promises to keep exactly the sleeves that are done, and does all that it promises.
