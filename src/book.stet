@@ -20,6 +20,15 @@ pub type Book { pub readonly dealt: List<Wriggle>, pub readonly tricks: Map<Text
   // No wriggle hides a trick by having its name.
   claim every wriggle in @dealt { not @tricks.has(wriggle.name) }
 
+  // Whatever has been named or forgotten since, a trick does what the moves listed for it do now.
+  claim every _, named in @tricks { named.is_as_listed(@dealt, @tricks) }
+
+spec fn NamedTrick.is_as_listed(self, dealt: [Wriggle], tricks: Map<Text, NamedTrick>) -> Bool {
+  @trick.wriggles == spelling(@moves, dealt, tricks) and every move in @moves {
+    tricks.has(move.name) or any wriggle in dealt { wriggle.name == move.name }
+  }
+}
+
 // Each of the wriggles is a dealt one, forwards or backwards.
 pub spec fn are_all_dealt(wriggles: [Arrangement], dealt: [Wriggle]) -> Bool {
   every wriggle in wriggles { is_dealt(wriggle, dealt) }
@@ -33,18 +42,22 @@ spec fn is_dealt(wriggle: Arrangement, dealt: [Wriggle]) -> Bool {
 
 // The single wriggles that a sequence stands for, in order.
 pub spec fn Book.spelled_out(self, moves: [Move]) -> [Arrangement] {
+  spelling(moves, @dealt, @tricks)
+}
+
+pub spec fn Book.wriggles_named(self, name: Str) -> [Arrangement] { meaning(name, @dealt, @tricks) }
+
+// These two take a book's fields, so that the claims on Book can use them.
+spec fn spelling(moves: [Move], dealt: [Wriggle], tricks: Map<Text, NamedTrick>) -> [Arrangement] {
   last = moves.last() else return []
-  once = @wriggles_named(last.name)
-  @spelled_out(moves[..moves.size - 1])
+  once = meaning(last.name, dealt, tricks)
+  spelling(moves[..moves.size - 1], dealt, tricks)
     + repetitions(if last.is_backwards { retraced(once) } else { once }, last.times)
 }
 
-pub spec fn Book.wriggles_named(self, name: Str) -> [Arrangement] {
-  if @dealt.first_where(wriggle => wriggle.name == name) is some(wriggle) {
-    return [wriggle.effect]
-  }
-
-  if @tricks.get(name) is some(named) { named.trick.wriggles } else { [] }
+spec fn meaning(name: Str, dealt: [Wriggle], tricks: Map<Text, NamedTrick>) -> [Arrangement] {
+  if dealt.first_where(wriggle => wriggle.name == name) is some(wriggle) { return [wriggle.effect] }
+  if tricks.get(name) is some(named) { named.trick.wriggles } else { [] }
 }
 
 pub spec fn Book.knows_all(self, moves: [Move]) -> Bool {
@@ -144,6 +157,9 @@ pub fn Book.define(edit self, name: Str, moves: [Move]) {
 
   if @knows(name) { fail BookError.taken(name) }
   @tricks[name] = NamedTrick { moves, trick: @combine(moves) }
+  prove every _, named in @tricks { named.is_as_listed(@dealt, @tricks) } by {
+    unused_name_is_ignored(named.moves, name, @dealt, old @tricks, @tricks)
+  }
 }
 
 // A trick stays as long as another is written in terms of it, so that what's listed stays true.
@@ -159,6 +175,28 @@ pub fn Book.forget(edit self, name: Str) {
   }
 
   @tricks.retain((known, _) => known != name)
+  prove every _, named in @tricks { named.is_as_listed(@dealt, @tricks) } by {
+    unused_name_is_ignored(named.moves, name, @dealt, old @tricks, @tricks)
+  }
+}
+
+proof fn unused_name_is_ignored(
+  moves: [Move],
+  name: Str,
+  dealt: [Wriggle],
+  before: Map<Text, NamedTrick>,
+  after: Map<Text, NamedTrick>,
+) {
+  require every move in moves { move.name != name }
+  require every other: Text {
+    other == name or identical(after.get(other), before.get(other))
+  }
+
+  claim spelling(moves, dealt, after) == spelling(moves, dealt, before)
+
+  if moves.size > 0 {
+    unused_name_is_ignored(moves[..moves.size - 1], name, dealt, before, after)
+  }
 }
 
 pub proof fn retracing_stays_dealt(wriggles: [Arrangement], dealt: [Wriggle]) {
