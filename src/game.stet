@@ -1,6 +1,6 @@
 // A game in progress: what the octopus knows, where its arms are, and how they got there.
 import random { Rng }
-import ./arrangement { dressed, sleeve_count }
+import ./arrangement { Arrangement, dressed, sleeve_count }
 import ./book { Book, are_all_dealt }
 import ./deal
 import ./notation { Move }
@@ -17,6 +17,69 @@ pub type Game {
 }
   claim are_all_dealt(@position.wriggles, @known.dealt)
   claim every turn in @turns { are_all_dealt(turn.before.wriggles, @known.dealt) }
+  claim is_all_wrong(start_of(@turns, @position).effect)
+
+  // The wriggles never change, and only asking for another muddle changes where a restart leads.
+  claim every method { @known.dealt == old @known.dealt }
+  claim every method except [muddle_again] { identical(@start(), (old self).start()) }
+
+// The muddle that the player was given.
+pub spec fn Game.start(self) -> Trick { start_of(@turns, @position) }
+
+spec fn start_of(turns: [Turn], position: Trick) -> Trick {
+  if turns.first() is some(first) { first.before } else { position }
+}
+
+pub spec fn is_all_wrong(position: Arrangement) -> Bool {
+  (every sleeve in 0..sleeve_count { position.arm_in[sleeve] != sleeve })
+    and 2 <= position.is_inside_out.count(is_turned => is_turned) <= 6
+}
+
+// The wriggles that the moves stand for were done one at a time, as one more turn.
+pub spec fn Game.has_played(self, earlier: Game, moves: [Move]) -> Bool {
+  @position.effect == performed(earlier.position.effect, earlier.known.spelled_out(moves))
+    and identical(@known, earlier.known)
+    and @turns.size == earlier.turns.size + 1
+    and identical(@turns[..earlier.turns.size], earlier.turns[..])
+    and @turns[earlier.turns.size].moves == moves
+    and identical(@turns[earlier.turns.size].before, earlier.position)
+}
+
+pub spec fn Game.has_undone(self, earlier: Game) -> Bool {
+  earlier.turns.last() is some(last)
+    and identical(@position, last.before)
+    and identical(@turns[..], earlier.turns[..earlier.turns.size - 1])
+    and identical(@known, earlier.known)
+}
+
+pub spec fn Game.has_restarted(self, earlier: Game) -> Bool {
+  identical(@position, earlier.start()) and @turns.is_empty() and identical(@known, earlier.known)
+}
+
+pub spec fn Game.has_new_muddle(self, earlier: Game) -> Bool {
+  is_all_wrong(@position.effect) and @turns.is_empty() and identical(@known, earlier.known)
+}
+
+pub spec fn Game.differs_only_in_book(self, earlier: Game) -> Bool {
+  identical(@position, earlier.position)
+    and identical(@turns, earlier.turns)
+    and identical(@rng, earlier.rng)
+}
+
+// Undo goes back to where a turn was played from, whatever was named or forgotten in between. The
+// earlier turns are as they were, so the same goes for the next undo.
+pub proof fn undo_takes_back_a_turn(
+  before: Game,
+  moves: [Move],
+  played: Game,
+  later: Game,
+  undone: Game,
+) {
+  require played.has_played(before, moves)
+  require later.differs_only_in_book(played)
+  require undone.has_undone(later)
+  claim identical(undone.position, before.position) and identical(undone.turns, before.turns)
+}
 
 // Whatever the player has done, the dealt wriggles can still dress the octopus.
 pub proof fn can_always_be_won(game: Game) {
@@ -28,8 +91,7 @@ pub proof fn can_always_be_won(game: Game) {
 }
 
 pub fn Game.new(seed: Int) -> Game {
-  claim every sleeve in 0..sleeve_count { result.position.effect.arm_in[sleeve] != sleeve }
-  claim result.position.effect.is_inside_out.count(is_turned => is_turned) >= 2
+  claim is_all_wrong(result.position.effect) and result.turns.is_empty()
 
   var rng = random.new(seed)
   known = Book.new(deal.wriggles(edit rng))
@@ -39,9 +101,7 @@ pub fn Game.new(seed: Int) -> Game {
 
 // The wriggles stay the same, so the player's tricks still work.
 pub fn Game.muddle_again(edit self) {
-  claim every sleeve in 0..sleeve_count { @position.effect.arm_in[sleeve] != sleeve }
-  claim @position.effect.is_inside_out.count(is_turned => is_turned) >= 2
-  claim identical(@known, old @known)
+  claim @has_new_muddle(old self)
 
   @position = deal.muddle(@known, edit @rng)
   @turns.clear()
@@ -49,10 +109,7 @@ pub fn Game.muddle_again(edit self) {
 
 pub fn Game.play(edit self, moves: [Move]) {
   claim succeeds == (old @known).knows_all(moves)
-  claim if succeeds {
-    @position.effect == performed(old @position.effect, (old @known).spelled_out(moves))
-  }
-
+  claim if succeeds { @has_played(old self, moves) }
   claim if fails { identical(self, old self) }
 
   played = @known.combine(moves)
@@ -63,12 +120,17 @@ pub fn Game.play(edit self, moves: [Move]) {
 
 // Takes back the last turn, and returns its moves.
 pub fn Game.undo(edit self) -> List<Move>? {
+  claim result == (old @turns).last()?.moves
+  claim if result is none { identical(self, old self) } else { @has_undone(old self) }
+
   turn = try @turns.pop()
   @position = turn.before
   turn.moves
 }
 
 pub fn Game.restart(edit self) {
+  claim @has_restarted(old self)
+
   if @turns.first() is some(first) { @position = first.before }
   @turns.clear()
 }
@@ -91,13 +153,11 @@ pub fn Game.forget(edit self, name: Str) {
   @known.forget(name)
 }
 
-pub spec fn Game.differs_only_in_book(self, earlier: Game) -> Bool {
-  identical(@position, earlier.position)
-    and identical(@turns, earlier.turns)
-    and identical(@rng, earlier.rng)
-}
+pub fn Game.is_won(self) -> Bool {
+  claim result == every sleeve in 0..sleeve_count { @position.effect.is_done(sleeve) }
 
-pub fn Game.is_won(self) -> Bool { @position.effect == dressed() }
+  @position.effect == dressed()
+}
 
 // A named trick is one move, and so is a repeated wriggle.
 pub fn Game.move_count(self) -> Int { @turns.sum(turn => turn.moves.size) }
