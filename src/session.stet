@@ -16,8 +16,24 @@ pub type Session {
   latest: List<Move>? = none,  // The moves that a bare "do" or "name" refers to.
   pub readonly is_over: Bool = false,
 }
+  claim if @latest is some(moves) { @game.known.knows_all(moves) }
 
-const no_latest = "There are no moves to go by yet. Try some first."
+// Why a command has nothing to work on.
+type Refusal = no_latest | nothing_to_undo | already_done(Sleeve) | all_done
+
+spec fn Session.accepts(self, asked: Command) -> Bool {
+  match asked {
+    :play(moves) | :summarize(moves) => @game.known.knows_all(moves)
+    :play_latest => @latest is not none
+    :define(name, moves) => @game.known.can_define(name, moves)
+    :define_latest(name) => @latest is not none and not @game.known.knows(name)
+    :forget(name) => @game.known.can_forget(name)
+    :teach(some(sleeve)) => not @game.position.effect.is_done(sleeve)
+    :teach(none) => not @game.is_won()
+    :undo => not @game.turns.is_empty()
+    :look | :restart | :muddle | :help | :quit => true
+  }
+}
 
 pub fn Session.new(seed: Int) -> Session { Session { seed, game: Game.new(seed) } }
 
@@ -33,8 +49,11 @@ pub fn Session.welcome(self) -> List<Text> {
   title + @look() + ["", hint]
 }
 
-// A line that's refused changes nothing.
 pub fn Session.respond(edit self, line: Str) -> List<Text> {
+  // A line that's blank, can't be read or is refused changes nothing.
+  claim identical(self, old self)
+    or command.parse(line) returns some(asked) and (old self).accepts(asked)
+
   {
     asked = command.parse(line) else return []
     @obey(asked)
@@ -45,22 +64,26 @@ pub fn Session.respond(edit self, line: Str) -> List<Text> {
       BadSleeve(_) => ["The sleeves are numbered from 1 to 8."]
       BadUsage(bad) => ["Write that as \"{bad.verb.usage}\"."]
       BookError(error) => [book_error_message(error)]
+      Refusal(refusal) => [refusal_message(refusal)]
     }
   }
 }
 
 fn Session.obey(edit self, asked: Command) -> List<Text> {
+  claim succeeds == (old self).accepts(asked)
+  claim if fails { identical(self, old self) }
+
   match asked {
     :play(moves) => @play(moves)
-    :play_latest => @play(@latest else return [no_latest])
+    :play_latest => @play(@latest else fail Refusal.no_latest)
     :summarize(moves) => @summarize(moves)
     :define(name, moves) => @define(name, moves)
-    :define_latest(name) => @define(name, @latest else return [no_latest])
+    :define_latest(name) => @define(name, @latest else fail Refusal.no_latest)
     :forget(name) => @forget(name)
     :teach(sleeve) => @teach(sleeve)
     :look => @look()
     :undo => {
-      moves = @game.undo() else return ["There's nothing to undo."]
+      moves = @game.undo() else fail Refusal.nothing_to_undo
       @with_sleeves("Took back {written(moves)}.")
     }
     :restart => {
@@ -115,11 +138,9 @@ fn Session.teach(edit self, wanted: Sleeve?) -> List<Text> {
   claim identical(@game, old @game)
 
   taught = match wanted {
-    some(sleeve) if @game.position.effect.is_done(sleeve) => {
-      return ["Sleeve {summary.label(sleeve)} is already done."]
-    }
+    some(sleeve) if @game.position.effect.is_done(sleeve) => fail Refusal.already_done(sleeve)
     some(sleeve) => lesson.for_sleeve(@game, sleeve)
-    none => lesson.easiest(@game) else return ["Every sleeve is done. Type \"muddle\" for more."]
+    none => lesson.easiest(@game) else fail Refusal.all_done
   }
 
   @latest = taught.moves
@@ -161,5 +182,14 @@ fn book_error_message(error: BookError) -> Text {
     :taken(name) => "The octopus already knows \"{name}\". Choose another name."
     :is_wriggle(name) => "\"{name}\" is a wriggle, and an octopus never forgets those."
     :in_use(name, user) => "\"{name}\" is part of \"{user}\", so forget that first."
+  }
+}
+
+fn refusal_message(refusal: Refusal) -> Text {
+  match refusal {
+    :no_latest => "There are no moves to go by yet. Try some first."
+    :nothing_to_undo => "There's nothing to undo."
+    :already_done(sleeve) => "Sleeve {summary.label(sleeve)} is already done."
+    :all_done => "Every sleeve is done. Type \"muddle\" for more."
   }
 }

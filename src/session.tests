@@ -3,6 +3,8 @@
 // This was found by another program, from what the opening screen shows.
 const solution = "jig' jig' waggle flop' waggle jig jig flop' zip"
 
+const no_latest = "There are no moves to go by yet. Try some first."
+
 fn Session.reply(edit self, line: Str) -> Text { @respond(line).join("\n") }
 
 test "a move shows the sleeves, and undo takes it back" {
@@ -39,6 +41,30 @@ test "a refused line says why, and none of it is played" {
     == "\"2\u{fffd}\" isn't a move. Write a name, then a count or ' if you like."
   expect session.reply("undo 3") == `Write that as "undo".`
   expect session.respond("look") == Session.new(7).respond("look")
+}
+
+test "each kind of mistake has its reason, and leaves the game and the latest moves alone" {
+  var session = Session.new(7)
+  for line in ["name tuck = jig", "name fold = tuck2", "jig", "try fold zip"] {
+    _ = session.respond(line)
+  }
+
+  var untouched = copy session
+  (line, reason) = each(
+    ("try jig hop", `The octopus doesn't know "hop". Type "look" or "help".`),
+    ("name tuck = zip", `The octopus already knows "tuck". Choose another name.`),
+    ("name jig", `The octopus already knows "jig". Choose another name.`),
+    ("name do", `"do" can't name a trick. Use a to z and hyphens, and not a command.`),
+    ("forget zip", `"zip" is a wriggle, and an octopus never forgets those.`),
+    ("forget tuck", `"tuck" is part of "fold", so forget that first.`),
+    ("teach 7", "Sleeve 7 is already done."),
+    ("teach 9", "The sleeves are numbered from 1 to 8."),
+    ("quit now", `Write that as "quit".`),
+  )
+  expect session.reply(line) == reason and not session.is_over
+  for next in ["look", "do", "undo", "undo", "undo"] {
+    expect session.respond(next) == untouched.respond(next)
+  }
 }
 
 test "try describes moves without doing them, and do then does them" {
