@@ -17,9 +17,18 @@ spec fn fixes(game: Game, moves: [Move], sleeves: [Sleeve]) -> Bool {
 }
 
 // A lesson promises to keep exactly the sleeves that are done, and does all that it promises.
-spec fn Lesson.is_honest(self, game: Game) -> Bool {
+pub spec fn Lesson.is_honest(self, game: Game) -> Bool {
   fixes(game, @moves, @kept + [@sleeve])
     and every sleeve in all_sleeves { @kept.has(sleeve) == game.position.effect.is_done(sleeve) }
+}
+
+// The moves fix a sleeve that isn't done, and keep all those that are.
+pub spec fn teaches(game: Game, moves: [Move], sleeve: Sleeve) -> Bool {
+  before = game.position.effect
+  after = performed(before, game.known.spelled_out(moves))
+  not before.is_done(sleeve) and after.is_done(sleeve) and every kept in all_sleeves {
+    if before.is_done(kept) { after.is_done(kept) }
+  }
 }
 
 // The moves are as few as they can be, and may use the player's own tricks.

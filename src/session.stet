@@ -1,11 +1,11 @@
 // The conversation with the player: a line comes in, and lines go out.
 import printf
-import ./arrangement { Sleeve }
+import ./arrangement { Sleeve, all_sleeves }
 import ./book { BookError, NamedTrick }
 import ./command { BadName, BadSleeve, BadUsage, Command }
 import ./game { Game }
 import ./help
-import ./lesson
+import ./lesson { Lesson }
 import ./notation { BadMove, Move, written }
 import ./picture
 import ./summary
@@ -35,6 +35,61 @@ spec fn Session.accepts(self, asked: Command) -> Bool {
   }
 }
 
+// What each command does, if it's accepted.
+spec fn Session.has_obeyed(self, earlier: Session, asked: Command) -> Bool {
+  game = earlier.game
+  keeps_latest = @latest == earlier.latest
+  @is_over == (earlier.is_over or asked is :quit) and match asked {
+    :play(moves) => @game.has_played(game, moves) and @latest == moves
+    :play_latest => earlier.latest is some(moves) and @game.has_played(game, moves) and keeps_latest
+    :summarize(moves) => identical(@game, game) and @latest == moves
+    :define(name, moves) => @has_named(earlier, name, moves)
+    :define_latest(name) => earlier.latest is some(moves) and @has_named(earlier, name, moves)
+    :forget(name) => @has_forgotten(earlier, name)
+    :teach(wanted) => identical(@game, game) and @has_lesson_ready(wanted)
+    :undo => @game.has_undone(game) and keeps_latest
+    :restart => @game.has_restarted(game) and keeps_latest
+    :muddle => @game.has_new_muddle(game) and keeps_latest
+    :look | :help | :quit => identical(@game, game) and keeps_latest
+  }
+}
+
+spec fn Session.has_named(self, earlier: Session, name: Str, moves: [Move]) -> Bool {
+  @game.known.has_learned(earlier.game.known, name, moves)
+    and @game.differs_only_in_book(earlier.game)
+    and @latest == earlier.latest
+}
+
+spec fn Session.has_forgotten(self, earlier: Session, name: Str) -> Bool {
+  was_used = earlier.latest is some(moves) and any move in moves { move.name == name }
+  @game.known.has_forgotten(earlier.game.known, name)
+    and @game.differs_only_in_book(earlier.game)
+    and if was_used { @latest is none } else { @latest == earlier.latest }
+}
+
+// The latest moves are a lesson for the sleeve that was wanted, or else for any that isn't done.
+spec fn Session.has_lesson_ready(self, wanted: Sleeve?) -> Bool {
+  @latest is some(moves) and any sleeve in all_sleeves {
+    (wanted is none or wanted == sleeve) and lesson.teaches(@game, moves, sleeve)
+  }
+}
+
+// From the player's side: "teach" and then "do" spoils nothing, and fixes what was asked for.
+pub proof fn do_keeps_the_promise(asked: Session, wanted: Sleeve?, taught: Session, done: Session) {
+  require taught.has_obeyed(asked, :teach(wanted))
+  require done.has_obeyed(taught, :play_latest)
+
+  spec before = asked.game.position.effect
+  spec after = done.game.position.effect
+  claim taught.accepts(:play_latest)
+  claim every sleeve in all_sleeves {
+    if before.is_done(sleeve) { after.is_done(sleeve) }
+  }
+
+  claim any sleeve in all_sleeves { after.is_done(sleeve) and not before.is_done(sleeve) }
+  claim if wanted is some(sleeve) { after.is_done(sleeve) }
+}
+
 pub fn Session.new(seed: Int) -> Session { Session { seed, game: Game.new(seed) } }
 
 pub fn Session.welcome(self) -> List<Text> {
@@ -50,9 +105,12 @@ pub fn Session.welcome(self) -> List<Text> {
 }
 
 pub fn Session.respond(edit self, line: Str) -> List<Text> {
-  // A line that's blank, can't be read or is refused changes nothing.
-  claim identical(self, old self)
-    or command.parse(line) returns some(asked) and (old self).accepts(asked)
+  claim if command.parse(line) returns some(asked) and (old self).accepts(asked) {
+    @has_obeyed(old self, asked)
+  } else {
+    // A line that's blank, can't be read or is refused changes nothing.
+    identical(self, old self)
+  }
 
   {
     asked = command.parse(line) else return []
@@ -71,7 +129,7 @@ pub fn Session.respond(edit self, line: Str) -> List<Text> {
 
 fn Session.obey(edit self, asked: Command) -> List<Text> {
   claim succeeds == (old self).accepts(asked)
-  claim if fails { identical(self, old self) }
+  claim if succeeds { @has_obeyed(old self, asked) } else { identical(self, old self) }
 
   match asked {
     :play(moves) => @play(moves)
@@ -136,6 +194,17 @@ fn Session.forget(edit self, name: Str) -> List<Text> {
 
 fn Session.teach(edit self, wanted: Sleeve?) -> List<Text> {
   claim identical(@game, old @game)
+
+  // The lesson that's shown is honest, and its moves are the ones that "do" will play.
+  claim if succeeds {
+    any Lesson.explained(shown, shown_for) returned lines {
+      result.starts_with(lines)
+        and identical(shown_for, @game)
+        and shown.is_honest(@game)
+        and @latest == shown.moves
+        and (wanted is none or wanted == shown.sleeve)
+    }
+  }
 
   taught = match wanted {
     some(sleeve) if @game.position.effect.is_done(sleeve) => fail Refusal.already_done(sleeve)
