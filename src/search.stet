@@ -2,6 +2,8 @@
 //
 // There are up to ten million arrangements, so the search works from both ends at once, and only
 // has to visit a small fraction before the two sides meet.
+part search_proofs
+
 import ./arrangement { Arm, Arrangement, Sleeve, dressed, per_sleeve }
 
 // The moves to make, as positions in a list of effects.
@@ -11,6 +13,19 @@ pub spec fn followed(start: Arrangement, effects: [Arrangement], route: [Size]) 
   last = route.last() else return start
   followed(start, effects, route[..route.size - 1]).then(effects.get(last) else dressed())
 }
+
+pub spec fn is_route(
+  route: [Size],
+  start: Arrangement,
+  effects: [Arrangement],
+  goal: [Sleeve],
+) -> Bool {
+  (every choice in route { choice < effects.size })
+    and every sleeve in goal { followed(start, effects, route).is_done(sleeve) }
+}
+
+// Any route at all, even one that's too long to store.
+pub spec data Rival { route: List<Size> }
 
 // The sleeve and twist of each arm that matters. Positions that agree on these need the same moves.
 type Whereabouts = [u8; 8]
@@ -26,34 +41,42 @@ fn whereabouts(position: Arrangement, goal: [Sleeve]) -> Whereabouts {
 data Visit { position: Arrangement, route: Route }
 
 // The visits are in order of distance, and those from `edge` on are the farthest.
-type Side { is_near: Bool, visits: List<Visit>, edge: Size, found: Map<Whereabouts, Size> }
-
-spec fn Side.is_sound(self, start: Arrangement, effects: [Arrangement], goal: [Sleeve]) -> Bool {
-  (every visit in @visits { visit.is_sound(@is_near, start, effects) })
-    and every place, at in @found {
-      at < @visits.size and whereabouts(@visits[at].position, goal) == place
-    }
-}
-
-// On the near side, a route leads from the start to its position. On the far side, it leads from
-// its position to a dressed octopus.
-spec fn Visit.is_sound(self, is_near: Bool, start: Arrangement, effects: [Arrangement]) -> Bool {
-  (from, to) = if is_near { (start, @position) } else { (@position, dressed()) }
-  followed(from, effects, @route) == to and every choice in @route { choice < effects.size }
+type Side {
+  is_near: Bool,
+  visits: List<Visit>,
+  edge: Size,
+  found: Map<Whereabouts, Size>,
+  depth: ProofOnly<Int>,  // How many times it has been widened.
 }
 
 // Returns none if no moves can do it.
 pub fn shortest_route(start: Arrangement, effects: [Arrangement], goal: [Sleeve]) -> Route? {
-  claim if result is some(route) {
-    (every choice in route { choice < effects.size })
-      and every sleeve in goal { followed(start, effects, route).is_done(sleeve) }
+  claim if result is some(route) { is_route(route, start, effects, goal) }
+
+  // If there's any way to do it, one is found, and it's no longer.
+  claim every rival: Rival {
+    if is_route(rival.route, start, effects, goal) {
+      result is some(route) and route.size <= rival.route.size
+    }
   }
 
   if goal.all(sleeve => start.is_done(sleeve)) { return [] }
   var near = Side.new(true, start, goal), far = Side.new(false, dressed(), goal)
+  proof starts_thorough(near, start, effects, goal)
+  proof starts_thorough(far, start, effects, goal)
+  proof home_is_done(start, goal)
   while near.edge_size() > 0 and far.edge_size() > 0 {
     invariant near.is_near and near.is_sound(start, effects, goal)
     invariant not far.is_near and far.is_sound(start, effects, goal)
+    invariant near.is_thorough(start, effects, goal) and far.is_thorough(start, effects, goal)
+    invariant are_apart(near, far)
+
+    spec searched = near.depth + far.depth
+    prove every rival: Rival {
+      if is_route(rival.route, start, effects, goal) { rival.route.size > searched }
+    } by {
+      is_longer_than_both(rival.route, near, near.depth, far, far.depth, start, effects, goal)
+    }
 
     met = if near.edge_size() <= far.edge_size() {
       near.widen(far, proof_only(start), effects, goal)
@@ -70,8 +93,13 @@ pub fn shortest_route(start: Arrangement, effects: [Arrangement], goal: [Sleeve]
         same_route_works(arm, there.position, onward.position, effects, onward.route)
       }
 
+      prove there.route.size + onward.route.size <= searched + 1
       return there.route + onward.route
     }
+  }
+
+  prove every rival: Rival { not is_route(rival.route, start, effects, goal) } by {
+    dead_end_has_no_route(rival.route, near, far, start, effects, goal)
   }
 
   none
@@ -83,6 +111,7 @@ fn Side.new(is_near: Bool, position: Arrangement, goal: [Sleeve]) -> Side {
     visits: [Visit { position, route: [] }],
     edge: 0,
     found: Map.of_pairs([(whereabouts(position, goal), Size(0))]),
+    depth: proof_only(0),
   }
 }
 
@@ -100,15 +129,30 @@ fn Side.widen(
   goal: [Sleeve],
 ) -> Whereabouts? {
   proved require @is_sound(start, effects, goal)
+  proved require @is_thorough(start, effects, goal) and @edge < @visits.size
+  proved require are_apart(self, other)
   claim @is_sound(start, effects, goal) and @is_near == old @is_near
+  claim @has_no_route_over(old @depth + 1)
+  claim if result is none {
+    @is_thorough(start, effects, goal) and are_apart(self, other)
+  }
 
   old_size = @visits.size
   for at in @edge..old_size {
     invariant @is_sound(start, effects, goal)
+    invariant @has_grown_from(old self) and @has_no_route_over(@depth + 1)
+    invariant @has_expanded(at, effects, goal)
+    invariant are_apart(self, other)
 
     from = @visits[at]
     for choice, effect in effects {
       invariant @is_sound(start, effects, goal)
+      invariant @has_grown_from(old self) and @has_no_route_over(@depth + 1)
+      invariant @has_expanded(at, effects, goal)
+      invariant are_apart(self, other)
+      invariant every tried in effects[..choice] {
+        @has_found(stepped(@is_near, from.position, tried), goal)
+      }
 
       position = from.position.then(if @is_near { effect } else { effect.backwards() })
       place = whereabouts(position, goal)
@@ -122,50 +166,7 @@ fn Side.widen(
   }
 
   @edge = old_size
+  @depth = proof_only(@depth + 1)
+  proof covers_one_more(old self, self, old @depth, start, effects, goal)
   none
-}
-
-proof fn followed_in_two_parts(
-  start: Arrangement,
-  effects: [Arrangement],
-  first: [Size],
-  second: [Size],
-) {
-  claim followed(start, effects, first + second)
-    == followed(followed(start, effects, first), effects, second)
-
-  if second.size > 0 {
-    followed_in_two_parts(start, effects, first, second[..second.size - 1])
-  }
-}
-
-proof fn stepping_back(position: Arrangement, effects: [Arrangement], choice: Size, route: [Size]) {
-  require choice < effects.size
-  claim followed(position.then(effects[choice].backwards()), effects, [choice] + route)
-    == followed(position, effects, route)
-
-  followed_in_two_parts(position.then(effects[choice].backwards()), effects, [choice], route)
-  arrangement.then_is_associative(position, effects[choice].backwards(), effects[choice])
-  arrangement.dressed_changes_nothing(position)
-}
-
-spec fn agree_on(arm: Arm, one: Arrangement, other: Arrangement) -> Bool {
-  sleeve = one.sleeve_of[arm]
-  other.sleeve_of[arm] == sleeve and other.is_inside_out[sleeve] == one.is_inside_out[sleeve]
-}
-
-// Where an arm goes, and how it's twisted, doesn't depend on the other arms.
-proof fn same_route_works(
-  arm: Arm,
-  one: Arrangement,
-  other: Arrangement,
-  effects: [Arrangement],
-  route: [Size],
-) {
-  require agree_on(arm, one, other)
-  claim agree_on(arm, followed(one, effects, route), followed(other, effects, route))
-
-  if route.size > 0 {
-    same_route_works(arm, one, other, effects, route[..route.size - 1])
-  }
 }
