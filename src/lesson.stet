@@ -1,12 +1,14 @@
 // Works out a trick that fixes one sleeve and keeps those that are done.
+part lesson_proofs
+
 import ./arrangement { Arrangement, Sleeve, all_sleeves, dressed }
 import ./book { Book }
 import ./game { Game }
-import ./notation { Move }
+import ./notation { Move, Times }
 import ./picture
-import ./search
+import ./search { Rival }
 import ./summary
-import ./trick { performed }
+import ./trick { performed, repetitions, retraced }
 
 pub data Lesson { sleeve: Sleeve, kept: List<Sleeve>, moves: List<Move> }
 
@@ -26,14 +28,36 @@ pub spec fn Lesson.is_honest(self, game: Game) -> Bool {
 pub spec fn teaches(game: Game, moves: [Move], sleeve: Sleeve) -> Bool {
   before = game.position.effect
   after = performed(before, game.known.spelled_out(moves))
-  not before.is_done(sleeve) and after.is_done(sleeve) and every kept in all_sleeves {
-    if before.is_done(kept) { after.is_done(kept) }
+  game.known.knows_all(moves)
+    and not before.is_done(sleeve)
+    and after.is_done(sleeve)
+    and every kept in all_sleeves {
+      if before.is_done(kept) { after.is_done(kept) }
+    }
+}
+
+// No sequence that the player could type does it in fewer moves, whatever its counts and tricks.
+pub spec fn is_shortest(game: Game, moves: [Move], sleeve: Sleeve) -> Bool {
+  every rival: List<Move> {
+    if teaches(game, rival, sleeve) { moves.size <= rival.size }
+  }
+}
+
+// Any other sleeve takes more moves, or else as many and has a higher number.
+pub spec fn is_easiest(game: Game, moves: [Move], sleeve: Sleeve) -> Bool {
+  every other in all_sleeves {
+    every rival: List<Move> {
+      if teaches(game, rival, other) {
+        moves.size < rival.size or moves.size == rival.size and sleeve <= other
+      }
+    }
   }
 }
 
 // The moves are as few as they can be, and may use the player's own tricks.
 pub fn for_sleeve(game: Game, sleeve: Sleeve) -> Lesson {
   claim result.sleeve == sleeve and result.is_honest(game)
+  claim is_shortest(game, result.moves, sleeve)
 
   kept = game.position.effect.done_sleeves()
   Lesson { sleeve, kept, moves: fewest_moves(game, kept + [sleeve]) }
@@ -45,6 +69,8 @@ pub fn easiest(game: Game) -> Lesson? {
   claim if result is some(lesson) {
     not game.position.effect.is_done(lesson.sleeve) and lesson.is_honest(game)
   }
+
+  claim if result is some(lesson) { is_easiest(game, lesson.moves, lesson.sleeve) }
 
   undone = all_sleeves.filter(sleeve => not game.position.effect.is_done(sleeve))
   lessons = undone.map(sleeve => for_sleeve(game, sleeve))
@@ -74,13 +100,30 @@ pub fn Lesson.explained(self, game: Game) -> List<Text> {
 
 fn fewest_moves(game: Game, goal: [Sleeve]) -> List<Move> {
   claim fixes(game, result, goal)
+  claim every rival: List<Move> {
+    if fixes(game, rival, goal) { result.size <= rival.size }
+  }
 
   choices = every_move(game.known)
   effects = choices.map(choice => choice.effect)
+  prove offers_every_move(effects, game.known)
   route = search.shortest_route(game.position.effect, effects, goal)
     else panic("a game can always be won")
+  prove every rival: List<Move> {
+    if fixes(game, rival, goal) { route.size <= rival.size }
+  } by {
+    moves_make_a_route(game.known, effects, game.position.effect, rival)
+    prove search.is_route(
+      rival_of(game.known, effects, rival).route,
+      game.position.effect,
+      effects,
+      goal,
+    )
+  }
+
   var moves = List<Move>()
   for at, chosen in route {
+    invariant moves.size == at
     invariant performed(game.position.effect, game.known.spelled_out(moves))
       == search.followed(game.position.effect, effects, route[..at])
 
@@ -100,11 +143,29 @@ spec fn Choice.is_in(self, known: Book) -> Bool {
 // Each different thing that one move can do, written in its simplest way.
 fn every_move(known: Book) -> List<Choice> {
   claim every choice in result { choice.is_in(known) }
+  claim every move: Move {
+    if known.knows(move.name) { offers(result, effect_in(known, move)) }
+  }
 
   var choices = List<Choice>(), seen = Set.of([dressed()])
-  for name in known.names() {
+  names = known.names()
+  for at, name in names {
+    invariant every effect in seen { offers(choices, effect) }
+    invariant seen.has(dressed())
+    invariant every move: Move {
+      if names[..at].has(move.name) { seen.has(effect_in(known, move)) }
+    }
+
     var times = 1
     while known.effect_of(Move { name, times }) != dressed() {
+      invariant every effect in seen { offers(choices, effect) }
+      invariant seen.has(dressed()) and times >= 1
+      invariant every move: Move {
+        if names[..at].has(move.name) or move.name == name and move.times < times {
+          seen.has(effect_in(known, move))
+        }
+      }
+
       for is_backwards in [false, true] {
         move = Move { name, times, is_backwards }
         effect = known.effect_of(move)
@@ -114,16 +175,13 @@ fn every_move(known: Book) -> List<Choice> {
 
       times += 1
     }
+
+    prove every move: Move {
+      if move.name == name { seen.has(effect_in(known, move)) }
+    } by {
+      counts_wrap_around(known, move, times, seen)
+    }
   }
 
   choices
-}
-
-proof fn one_more_move(known: Book, start: Arrangement, moves: [Move], move: Move) {
-  claim performed(start, known.spelled_out(moves + [move]))
-    == performed(start, known.spelled_out(moves))
-      .then(performed(dressed(), known.spelled_out([move])))
-
-  trick.performed_in_two_parts(start, known.spelled_out(moves), known.spelled_out([move]))
-  trick.performed_as_one(performed(start, known.spelled_out(moves)), known.spelled_out([move]))
 }

@@ -67,10 +67,12 @@ spec fn Session.has_forgotten(self, earlier: Session, name: Str) -> Bool {
     and if was_used { @latest is none } else { @latest == earlier.latest }
 }
 
-// The latest moves are a lesson for the sleeve that was wanted, or else for any that isn't done.
+// The latest moves are the shortest lesson for the sleeve that was wanted, or else for the easiest.
 spec fn Session.has_lesson_ready(self, wanted: Sleeve?) -> Bool {
   @latest is some(moves) and any sleeve in all_sleeves {
-    (wanted is none or wanted == sleeve) and lesson.teaches(@game, moves, sleeve)
+    lesson.teaches(@game, moves, sleeve)
+      and lesson.is_shortest(@game, moves, sleeve)
+      and if wanted is none { lesson.is_easiest(@game, moves, sleeve) } else { wanted == sleeve }
   }
 }
 

@@ -109,10 +109,34 @@ pub proof fn performed_in_two_parts(
   }
 }
 
-proof fn repetitions_add_up(wriggles: [Arrangement], some_times: Int, more_times: Int) {
+pub proof fn repetitions_add_up(wriggles: [Arrangement], some_times: Int, more_times: Int) {
   require some_times >= 0 and more_times >= 0
   claim repetitions(wriggles, some_times + more_times)
     == repetitions(wriggles, some_times) + repetitions(wriggles, more_times)
 
   if more_times > 0 { repetitions_add_up(wriggles, some_times, more_times - 1) }
+}
+
+pub proof fn repeated_retracing_undoes(start: Arrangement, wriggles: [Arrangement], times: Int) {
+  require times >= 0
+  decreases times
+  claim performed(
+    performed(start, repetitions(wriggles, times)),
+    repetitions(retraced(wriggles), times),
+  ) == start
+
+  if times > 0 {
+    earlier = repetitions(wriggles, times - 1)
+    back = retraced(wriggles)
+    repeated_retracing_undoes(start, wriggles, times - 1)
+    repetitions_add_up(back, 1, times - 1)
+    prove repetitions(back, 1) == back
+    performed_in_two_parts(start, earlier, wriggles)
+    performed_in_two_parts(
+      performed(start, repetitions(wriggles, times)),
+      back,
+      repetitions(back, times - 1),
+    )
+    retracing_undoes(performed(start, earlier), wriggles)
+  }
 }

@@ -1,0 +1,95 @@
+// Why a search of the different effects of one move covers every sequence that could be typed.
+part of lesson
+
+proof fn one_more_move(known: Book, start: Arrangement, moves: [Move], move: Move) {
+  claim performed(start, known.spelled_out(moves + [move]))
+    == performed(start, known.spelled_out(moves))
+      .then(performed(dressed(), known.spelled_out([move])))
+
+  trick.performed_in_two_parts(start, known.spelled_out(moves), known.spelled_out([move]))
+  trick.performed_as_one(performed(start, known.spelled_out(moves)), known.spelled_out([move]))
+}
+
+spec fn effect_in(known: Book, move: Move) -> Arrangement {
+  performed(dressed(), known.spelled_out([move]))
+}
+
+// An effect that changes nothing needn't be among the choices.
+spec fn offers(choices: [Choice], effect: Arrangement) -> Bool {
+  effect == dressed() or any choice in choices { choice.effect == effect }
+}
+
+spec fn offers_every_move(effects: [Arrangement], known: Book) -> Bool {
+  every move: Move {
+    if known.knows(move.name) {
+      effect_in(known, move) == dressed() or effects.has(effect_in(known, move))
+    }
+  }
+}
+
+// If doing a move `period` times changes nothing, the lower counts are all that it has.
+proof fn counts_wrap_around(known: Book, move: Move, period: Times, seen: Set<Arrangement>) {
+  require effect_in(known, Move { name: move.name, times: period }) == dressed()
+  require seen.has(dressed())
+  require every lower: Move {
+    if lower.name == move.name and lower.times < period { seen.has(effect_in(known, lower)) }
+  }
+
+  decreases move.times
+  claim seen.has(effect_in(known, move))
+
+  forwards = known.wriggles_named(move.name)
+  once = if move.is_backwards { retraced(forwards) } else { forwards }
+  prove known.spelled_out([Move { name: move.name, times: period }])
+    == repetitions(forwards, period)
+  prove known.spelled_out([move]) == repetitions(once, move.times)
+  trick.repeated_retracing_undoes(dressed(), forwards, period)
+  prove performed(dressed(), repetitions(once, period)) == dressed()
+  if move.times > period {
+    shorter = Move { ..move, times: move.times - period }
+    counts_wrap_around(known, shorter, period, seen)
+    prove known.spelled_out([shorter]) == repetitions(once, shorter.times)
+    trick.repetitions_add_up(once, period, shorter.times)
+    trick.performed_in_two_parts(
+      dressed(),
+      repetitions(once, period),
+      repetitions(once, shorter.times),
+    )
+  }
+}
+
+// A proof's lists have no limit, but a position in one has to fit in a Size.
+const longest_list = 1 << 48
+
+// The same moves as a route, without those that change nothing.
+spec fn rival_of(known: Book, effects: [Arrangement], moves: [Move]) -> Rival {
+  last = moves.last() else return Rival { route: [] }
+  extended(rival_of(known, effects, moves[..moves.size - 1]), effects, effect_in(known, last))
+}
+
+spec fn extended(rival: Rival, effects: [Arrangement], effect: Arrangement) -> Rival {
+  choice = effects.find(effect) else return rival
+  if choice < longest_list { Rival { route: rival.route + [choice] } } else { rival }
+}
+
+proof fn moves_make_a_route(
+  known: Book,
+  effects: List<Arrangement>,
+  start: Arrangement,
+  moves: [Move],
+) {
+  require effects.size <= longest_list
+  require offers_every_move(effects, known) and known.knows_all(moves)
+
+  spec route = rival_of(known, effects, moves).route
+  claim route.size <= moves.size and every choice in route { choice < effects.size }
+  claim search.followed(start, effects, route) == performed(start, known.spelled_out(moves))
+
+  if moves.last() is some(last) {
+    earlier = moves[..moves.size - 1]
+    moves_make_a_route(known, effects, start, earlier)
+    one_more_move(known, start, earlier, last)
+    prove earlier + [last] == moves
+    arrangement.dressed_changes_nothing(performed(start, known.spelled_out(earlier)))
+  }
+}
