@@ -17,11 +17,18 @@ pub type Book { pub readonly dealt: List<Wriggle>, pub readonly tricks: Map<Text
   // No trick can do anything that the dealt wriggles can't.
   claim every _, named in @tricks { are_all_dealt(named.trick.wriggles, @dealt) }
 
-  // No wriggle hides a trick by having its name.
+  // No name stands for two things, so each wriggle and each trick can be asked for.
+  claim have_different_names(@dealt)
   claim every wriggle in @dealt { not @tricks.has(wriggle.name) }
 
   // Whatever has been named or forgotten since, a trick does what the moves listed for it do now.
   claim every _, named in @tricks { named.is_as_listed(@dealt, @tricks) }
+
+pub spec fn have_different_names(dealt: [Wriggle]) -> Bool {
+  every later in 0..dealt.size {
+    every earlier in 0..later { dealt[earlier].name != dealt[later].name }
+  }
+}
 
 spec fn NamedTrick.is_as_listed(self, dealt: [Wriggle], tricks: Map<Text, NamedTrick>) -> Bool {
   @trick.wriggles == spelling(@moves, dealt, tricks) and every move in @moves {
@@ -99,6 +106,7 @@ pub spec fn Book.agrees_except_on(self, earlier: Book, name: Str) -> Bool {
 }
 
 pub fn Book.new(take dealt: List<Wriggle>) -> Book {
+  proved require have_different_names(dealt)
   claim result.dealt == old dealt and result.tricks.is_empty()
 
   Book { dealt, tricks: Map() }
@@ -177,6 +185,23 @@ pub fn Book.forget(edit self, name: Str) {
   @tricks.retain((known, _) => known != name)
   prove every _, named in @tricks { named.is_as_listed(@dealt, @tricks) } by {
     unused_name_is_ignored(named.moves, name, @dealt, old @tricks, @tricks)
+  }
+}
+
+// Each dealt wriggle can be typed, forwards or backwards, as one move.
+pub proof fn has_move_for(known: Book, wriggle: Arrangement) {
+  require is_dealt(wriggle, known.dealt)
+  claim any move: Move {
+    known.knows(move.name) and known.spelled_out([move]) == [wriggle]
+  }
+
+  if known.dealt.first_where(one => wriggle == one.effect or wriggle == one.effect.backwards())
+      is some(dealt) {
+    move = Move { name: dealt.name, is_backwards: wriggle != dealt.effect }
+    prove known.wriggles_named(move.name) == [dealt.effect]
+    prove retraced([dealt.effect]) == [dealt.effect.backwards()]
+    prove repetitions([wriggle], 1) == [wriggle]
+    prove known.knows(move.name) and known.spelled_out([move]) == [wriggle]
   }
 }
 

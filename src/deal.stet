@@ -13,13 +13,23 @@ const wriggle_names: List<Text> = [
 const shortest_scramble = 60
 
 pub fn wriggles(edit rng: Rng) -> List<Wriggle> {
-  claim 3 <= result.size <= 4
+  claim 3 <= result.size <= 4 and book.have_different_names(result)
 
   count = rng.between(3, 4)
-  names = rng.sample(wriggle_names, count).sorted()
+  picked = rng.sample(wriggle_names, count)
+  spec unsorted = picked
+  names = picked.sorted()
+  prove wriggle_names.all_distinct(name => name)
+  prove unsorted.all_distinct(name => name)
+  proof permutation_distinct(unsorted, names, name => name)
+  prove every later in 0..count {
+    every earlier in 0..later { names[earlier] != names[later] }
+  }
+
   loop {
     hand =
       List.filled_by(count, at => Wriggle { name: names[at], effect: random_wriggle(edit rng) })
+    prove every at in 0..count { hand[at].name == names[at] }
     if is_good_hand(hand.map(wriggle => wriggle.effect)) { return hand }
   }
 }

@@ -107,8 +107,12 @@ fn fewest_moves(game: Game, goal: [Sleeve]) -> List<Move> {
   choices = every_move(game.known)
   effects = choices.map(choice => choice.effect)
   prove offers_every_move(effects, game.known)
-  route = search.shortest_route(game.position.effect, effects, goal)
-    else panic("a game can always be won")
+  found = search.shortest_route(game.position.effect, effects, goal)
+
+  // A lesson is always found, since the way back to a dressed octopus is one.
+  prove found is not none by { way_back_is_a_route(game, effects, goal) }
+
+  route = found else never
   prove every rival: List<Move> {
     if fixes(game, rival, goal) { route.size <= rival.size }
   } by {

@@ -93,3 +93,47 @@ proof fn moves_make_a_route(
     arrangement.dressed_changes_nothing(performed(start, known.spelled_out(earlier)))
   }
 }
+
+spec fn rival_of_wriggles(effects: [Arrangement], wriggles: [Arrangement]) -> Rival {
+  last = wriggles.last() else return Rival { route: [] }
+  extended(rival_of_wriggles(effects, wriggles[..wriggles.size - 1]), effects, last)
+}
+
+proof fn wriggles_make_a_route(
+  known: Book,
+  effects: [Arrangement],
+  start: Arrangement,
+  wriggles: [Arrangement],
+) {
+  require effects.size <= longest_list
+  require offers_every_move(effects, known) and book.are_all_dealt(wriggles, known.dealt)
+
+  spec route = rival_of_wriggles(effects, wriggles).route
+  claim every choice in route { choice < effects.size }
+  claim search.followed(start, effects, route) == performed(start, wriggles)
+
+  if wriggles.last() is some(last) {
+    earlier = wriggles[..wriggles.size - 1]
+    wriggles_make_a_route(known, effects, start, earlier)
+    book.has_move_for(known, last)
+    arrangement.dressed_changes_nothing(last)
+    prove performed(dressed(), [last]) == last
+    prove last == dressed() or effects.has(last)
+    arrangement.dressed_changes_nothing(performed(start, earlier))
+  }
+}
+
+proof fn way_back_is_a_route(playing: Game, effects: [Arrangement], goal: [Sleeve]) {
+  require effects.size <= longest_list and offers_every_move(effects, playing.known)
+
+  spec way_back = rival_of_wriggles(effects, retraced(playing.position.wriggles))
+  claim search.is_route(way_back.route, playing.position.effect, effects, goal)
+
+  game.can_always_be_won(playing)
+  wriggles_make_a_route(
+    playing.known,
+    effects,
+    playing.position.effect,
+    retraced(playing.position.wriggles),
+  )
+}
