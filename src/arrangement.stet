@@ -40,9 +40,26 @@ pub fn dressed() -> Arrangement {
 // The effect that sends the arm in each sleeve of the ring to the next, and the last to the first,
 // and then turns the cuffs.
 pub fn cycle(ring: [Sleeve], cuffs: [Sleeve]) -> Arrangement {
+  claim if ring.all_distinct(sleeve => sleeve) { result.sends_around(ring) }
+  claim every sleeve in all_sleeves { ring.has(sleeve) or result.arm_in[sleeve] == sleeve }
+  claim every sleeve in all_sleeves { result.is_inside_out[sleeve] == cuffs.has(sleeve) }
+
   var effect = dressed()
-  for at in 1..ring.size { effect = effect.then(exchange(ring[0], ring[at])) }
+  for at in 1..ring.size {
+    invariant if ring.all_distinct(sleeve => sleeve) { effect.sends_around(ring.first_items(at)) }
+    invariant every sleeve in all_sleeves {
+      ring.first_items(at).has(sleeve) or effect.arm_in[sleeve] == sleeve
+    }
+
+    effect = effect.then(exchange(ring[0], ring[at]))
+  }
+
   Arrangement { ..effect, is_inside_out: per_sleeve(sleeve => cuffs.has(sleeve)) }
+}
+
+pub spec fn Arrangement.sends_around(self, ring: [Sleeve]) -> Bool {
+  (every at in 1..ring.size { @sleeve_of[ring[at - 1]] == ring[at] })
+    and if ring.last() is some(last) { @sleeve_of[last] == ring[0] }
 }
 
 fn exchange(one: Sleeve, other: Sleeve) -> Arrangement {
@@ -73,6 +90,8 @@ pub fn Arrangement.backwards(self) -> Arrangement {
 }
 
 pub fn Arrangement.is_done(self, sleeve: Sleeve) -> Bool {
+  claim result == (@sleeve_of[sleeve] == sleeve and not @is_inside_out[sleeve])
+
   @arm_in[sleeve] == sleeve and not @is_inside_out[sleeve]
 }
 
@@ -87,6 +106,17 @@ pub fn Arrangement.swapped_sleeves(self) -> List<Sleeve> {
 
 pub fn Arrangement.inside_out_sleeves(self) -> List<Sleeve> {
   all_sleeves.filter(sleeve => @is_inside_out[sleeve])
+}
+
+// The rule in the help, followed for one arm. Most other claims would hold even if `then` broke it.
+pub proof fn arm_carries_its_twist(before: Arrangement, effect: Arrangement, arm: Arm) {
+  spec after = before.then(effect)
+  spec from = before.sleeve_of[arm]
+  spec to = effect.sleeve_of[from]
+  spec was_twisted = before.is_inside_out[from]
+  claim after.arm_in[to] == arm
+  claim after.is_inside_out[to]
+    == if effect.is_inside_out[to] { not was_twisted } else { was_twisted }
 }
 
 // Combining two effects in advance is the same as performing one and then the other.

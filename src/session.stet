@@ -1,6 +1,6 @@
 // The conversation with the player: a line comes in, and lines go out.
 import printf
-import ./arrangement { Sleeve, all_sleeves }
+import ./arrangement { Sleeve, all_sleeves, dressed }
 import ./book { BookError, NamedTrick }
 import ./command { BadName, BadSleeve, BadUsage, Command }
 import ./game { Game }
@@ -9,6 +9,7 @@ import ./lesson { Lesson }
 import ./notation { BadMove, Move, written }
 import ./picture
 import ./summary
+import ./trick { performed }
 
 pub type Session {
   seed: Int,
@@ -175,6 +176,14 @@ fn Session.play(edit self, moves: [Move]) -> List<Text> {
 
 fn Session.summarize(edit self, moves: [Move]) -> List<Text> {
   claim identical(@game, old @game)
+
+  // What's summarized is what the wriggles would do, one at a time.
+  claim if succeeds {
+    result == summary.in_full(
+      performed(dressed(), @game.known.spelled_out(moves)),
+      @game.position.effect,
+    )
+  }
 
   effect = @game.known.combine(moves).effect
   @latest = moves

@@ -27,11 +27,23 @@ pub fn in_brief(effect: Arrangement) -> Text {
 
 // The rings of sleeves that arms travel around, each starting from its lowest.
 fn rings(effect: Arrangement) -> List<List<Sleeve>> {
+  claim every ring in result { ring.size >= 2 and effect.sends_around(ring) }
+  claim every sleeve in all_sleeves {
+    effect.arm_in[sleeve] == sleeve or any ring in result { ring.has(sleeve) }
+  }
+
   var found = List<List<Sleeve>>()
-  for start in effect.swapped_sleeves() {
+  moved = effect.swapped_sleeves()
+  for at, start in moved {
+    invariant every sleeve in moved[..at] {
+      any ring in found { ring.has(sleeve) }
+    }
+
     if found.any(ring => ring.has(start)) { continue }
     var ring: List<Sleeve> = [start], next = effect.sleeve_of[start]
     while next != start {
+      invariant ring.size >= 1 and ring[0] == start
+
       ring.push(next)
       next = effect.sleeve_of[next]
     }
