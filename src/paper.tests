@@ -12,7 +12,15 @@ data Wriggle { hops: List<(Int, Int)>, cuffs: List<Int> }
 
 data Step { wriggle: Wriggle, is_backwards: Bool }
 
-type Paper { row: Row, earlier: List<Row> = [], steps_of: Map<Text, List<Step>> = Map() }
+data Turn { sequence: Text, before: Row }
+
+type Paper {
+  row: Row,
+  turns: List<Turn> = [],
+  steps_of: Map<Text, List<Step>> = Map(),
+  tricks: Map<Text, Text> = Map(),  // How each was written, from the oldest.
+  latest: Text? = none,
+}
 
 fn digits(text: Str) -> List<Int> { text.bytes.filter(b => b.is_digit()).map(b => Int(b - '0')) }
 
@@ -31,7 +39,10 @@ fn read_row(screen: [Text]) -> Row {
   cuffs = screen.first_where(line => line.starts_with("  cuff ")) else panic("no cuffs shown")
   arms = screen.first_where(line => line.starts_with("  arm ")) else panic("no arms shown")
   marks = cuffs.words().list()
-  List.filled_by(8, at => digits(arms)[at] * (if marks[at + 1] == "###" { -1 } else { 1 }))
+  row = List.filled_by(8, at => digits(arms)[at] * (if marks[at + 1] == "###" { -1 } else { 1 }))
+  expect digits(arms.words().filter(word => word.starts_with("*")).join("")) == done(row)
+  expect arms.ends_with(" {done(row).size} of 8 done")
+  row
 }
 
 fn after(start: Row, steps: [Step]) -> Row {
@@ -65,10 +76,16 @@ fn Paper.new(screen: [Text]) -> Paper {
   paper
 }
 
+fn name_in(word: Str) -> Str { word.trim_chars(ascii_set("0123456789'")) }
+
+fn uses_name(sequence: Str, name: Str) -> Bool {
+  sequence.words().any(word => name_in(word) == name)
+}
+
 fn Paper.spell(self, sequence: Str) -> List<Step> {
   var steps = List<Step>()
   for word in sequence.words() {
-    name = word.trim_chars(ascii_set("0123456789'"))
+    name = name_in(word)
     var once = copy @steps_of[name]
     if word.ends_with("'") {
       once = once.reversed().map(step => Step { ..step, is_backwards: not step.is_backwards })
@@ -81,9 +98,54 @@ fn Paper.spell(self, sequence: Str) -> List<Step> {
   steps
 }
 
-fn Paper.play(edit self, sequence: Str) {
-  @earlier.push(@row)
+fn Paper.play(edit self, sequence: Str, reply: [Text]) {
+  was_dressed = @row == properly_dressed
+  @turns.push(Turn { sequence, before: @row })
   @row = after(@row, @spell(sequence))
+  @latest = sequence
+  expect read_row(reply) == @row
+
+  cheer = reply.first_where(line => line.contains("all right!"))
+  expect (cheer is not none) == (@row == properly_dressed and not was_dressed)
+  if cheer is some(line) {
+    expect line.contains(" in {@turns.sum(turn => turn.sequence.words().count())} move")
+  }
+}
+
+fn expect_refused(reply: [Text], reason: Str) {
+  expect reply.size == 1 and reply[0].contains(reason)
+}
+
+fn Paper.define(edit self, name: Str, sequence: Str, reply: [Text]) {
+  if @steps_of.has(name) { return expect_refused(reply, "already knows") }
+  expect reply[1] == "  {name} = {sequence}"
+  expect_described(reply[2], @spell(sequence))
+  @steps_of[name] = @spell(sequence)
+  @tricks[name] = sequence
+}
+
+fn Paper.forget(edit self, name: Str, reply: [Text]) {
+  if not @steps_of.has(name) { return expect_refused(reply, "doesn't know") }
+  if not @tricks.has(name) { return expect_refused(reply, "is a wriggle") }
+  if @tricks.any((_, sequence) => uses_name(sequence, name)) {
+    return expect_refused(reply, "is part of")
+  }
+
+  expect reply == ["The octopus has forgotten \"{name}\"."]
+  @steps_of.retain((known, _) => known != name)
+  @tricks.retain((known, _) => known != name)
+  if uses_name(@latest else "", name) { @latest = none }
+}
+
+// Each trick is listed as it was written, and does what that would do today.
+fn Paper.check_look(self, screen: [Text]) {
+  expect read_row(screen) == @row
+  listed = screen[(screen.find("Your tricks:") else screen.size - 1) + 1..].chunks(2).list()
+  expect listed.size == @tricks.size
+  for at, name in @tricks.keys() {
+    expect listed[at][0] == "  {name} = {@tricks[name]}"
+    expect_described(listed[at][1], @spell(@tricks[name]))
+  }
 }
 
 // Checks that the description is of just what the steps do.
@@ -112,15 +174,43 @@ fn Paper.check_summary(self, sequence: Str, summary: [Text]) {
   }
 }
 
-fn Paper.take_lesson(edit self, edit session: Session, request: Str) {
-  lesson = session.respond(request)
+fn Paper.read_lesson(edit self, wanted: SleeveNumber?, lesson: [Text]) {
+  if wanted is some(sleeve) and done(@row).has(sleeve) {
+    return expect_refused(lesson, "already done")
+  }
+
+  if @row == properly_dressed { return expect_refused(lesson, "Every sleeve is done") }
+
   promised = digits(lesson[0])
+  sequence = lesson[1].trim()
   expect not done(@row).has(promised[0]) and promised[1..] == done(@row)
-  expect digits(request).all(sleeve => sleeve == promised[0])
-  expect_described(lesson[2], @spell(lesson[1]))
-  @play(lesson[1])
-  expect read_row(session.respond("do")) == @row
-  expect promised.all(sleeve => done(@row).has(sleeve))
+  expect wanted is none or wanted == promised[0]
+  expect promised.all(sleeve => done(after(@row, @spell(sequence))).has(sleeve))
+  expect_described(lesson[2], @spell(sequence))
+  @check_table(sequence, promised, lesson[4..lesson.size - 1])
+  @latest = sequence
+}
+
+// Under the sleeves' numbers, there's a line for now and one for each move.
+fn Paper.check_table(self, sequence: Str, arms: [Int], lines: [Text]) {
+  words = sequence.words().list()
+  expect lines.size == 2 + words.size
+  expect_table_line(lines[0], lines[1], "now", @row, arms)
+  var row = @row
+  for at, word in words {
+    row = after(row, @spell(word))
+    expect_table_line(lines[0], lines[2 + at], word, row, arms)
+  }
+}
+
+fn expect_table_line(heading: Str, line: Str, title: Str, row: Row, arms: [Int]) {
+  expect line.words().first() == title
+  for sleeve in properly_dressed {
+    column = heading.find_bytes("|{sleeve}|") else panic("no such column")
+    arm = row[sleeve - 1].abs()
+    mark = if row[sleeve - 1] < 0 { "#" } else if arm == sleeve { "*" } else { " " }
+    expect "{line} "[column..column + 3] == if arms.has(arm) { "{mark}{arm}{mark}" } else { " . " }
+  }
 }
 
 // A move picks from the names that are known by then, so tricks get built from tricks.
@@ -128,11 +218,20 @@ data Pick { name: u8, is_twice: Bool, is_backwards: Bool }
 
 type SleeveNumber = Int where 1 <= it <= 8
 
+// With so few, a name is often given twice, or again after it has been forgotten.
+type TrickName = tuck | fold | pleat
+
 type Action =
   | play([Pick; 3])
+  | play_latest
   | summarize([Pick; 4])
-  | define([Pick; 2])
-  | teach(SleeveNumber)
+  | define(TrickName, [Pick; 2])
+  | define_latest(TrickName)
+  | forget(TrickName)
+  | forget_wriggle
+  | teach(SleeveNumber?)
+  | take_lesson(SleeveNumber)
+  | misspell([Pick; 2])
   | undo
   | restart
   | muddle
@@ -149,30 +248,53 @@ fn Paper.write(self, picks: [Pick]) -> Text {
 
 fn Paper.act(edit self, edit session: Session, action: Action) {
   match action {
-    :play(picks) => {
-      @play(@write(picks))
-      expect read_row(session.respond(@write(picks))) == @row
+    :play(picks) => @play(@write(picks), session.respond(@write(picks)))
+    :play_latest => {
+      reply = session.respond("do")
+      if @latest is some(sequence) {
+        @play(sequence, reply)
+      } else {
+        expect_refused(reply, "no moves")
+      }
     }
-    :summarize(picks) => @check_summary(@write(picks), session.respond("try {@write(picks)}"))
-    :define(picks) => {
-      name = "t".repeat(@steps_of.size)
-      sequence = @write(picks)
-      expect_described(session.respond("name {name} = {sequence}")[2], @spell(sequence))
-      @steps_of[name] = @spell(sequence)
+    :summarize(picks) => {
+      @check_summary(@write(picks), session.respond("try {@write(picks)}"))
+      @latest = @write(picks)
     }
-    :teach(sleeve) => if not done(@row).has(sleeve) { @take_lesson(edit session, "teach {sleeve}") }
+    :define(trick, picks) => {
+      @define(trick.name, @write(picks), session.respond("name {trick} = {@write(picks)}"))
+    }
+    :define_latest(trick) => {
+      reply = session.respond("name {trick}")
+      if @latest is some(sequence) {
+        @define(trick.name, sequence, reply)
+      } else {
+        expect_refused(reply, "no moves")
+      }
+    }
+    :forget(trick) => @forget(trick.name, session.respond("forget {trick}"))
+    :forget_wriggle => @forget(@steps_of.keys()[0], session.respond("forget {@steps_of.keys()[0]}"))
+    :teach(some(sleeve)) => @read_lesson(sleeve, session.respond("teach {sleeve}"))
+    :teach(none) => @read_lesson(none, session.respond("teach"))
+    :take_lesson(sleeve) => {
+      @act(edit session, :teach(sleeve))
+      @act(edit session, :play_latest)
+    }
+    :misspell(picks) => expect_refused(session.respond("{@write(picks)} hop"), "doesn't know")
     :undo => {
-      _ = session.respond("undo")
-      if @earlier.pop() is some(row) { @row = row }
+      reply = session.respond("undo")
+      turn = @turns.pop() else return expect_refused(reply, "nothing to undo")
+      @row = turn.before
+      expect reply[0] == "Took back {turn.sequence}." and read_row(reply) == @row
     }
     :restart => {
-      _ = session.respond("restart")
-      if @earlier.first() is some(row) { @row = row }
-      @earlier.clear()
+      if @turns.first() is some(turn) { @row = turn.before }
+      @turns.clear()
+      expect read_row(session.respond("restart")) == @row
     }
     :muddle => {
       @row = read_row(session.respond("muddle"))
-      @earlier.clear()
+      @turns.clear()
       expect_muddled(@row)
     }
   }
@@ -181,19 +303,53 @@ fn Paper.act(edit self, edit session: Session, action: Action) {
 fn expect_muddled(row: Row) {
   expect row.map(arm => arm.abs()).sorted() == properly_dressed
   expect properly_dressed.all(sleeve => row[sleeve - 1].abs() != sleeve)
-  expect row.count(arm => arm < 0) >= 2
+  expect 2 <= row.count(arm => arm < 0) <= 6
 }
 
-test "the screen agrees with the paper, and lessons finish any game" (
-  seed: Int,
-  actions: [Action; 12],
-) {
+// Takes the actions, and then lessons until the game is won.
+fn check_game(seed: Int, actions: [Action]) {
   var session = Session.new(seed), paper = Paper.new(session.welcome())
   expect_muddled(paper.row)
   for action in actions {
     paper.act(edit session, action)
-    expect read_row(session.respond("look")) == paper.row
+    paper.check_look(session.respond("look"))
   }
 
-  while paper.row != properly_dressed { paper.take_lesson(edit session, "teach") }
+  while paper.row != properly_dressed {
+    paper.act(edit session, :teach(none))
+    paper.act(edit session, :play_latest)
+  }
+
+  paper.act(edit session, :teach(none))
+}
+
+test "the screen agrees with the paper, and lessons finish any game" (
+  seed: Int,
+  actions: [Action; 20],
+) {
+  check_game(seed, actions)
+}
+
+test "a lesson is kept as a trick, built on, forgotten and replaced" {
+  wriggle = Pick { name: 0, is_twice: false, is_backwards: false }
+  trick = Pick { name: 4, is_twice: true, is_backwards: true }  // Seed 7 deals four wriggles.
+  check_game(7, [
+    :define_latest(:tuck),
+    :play_latest,
+    :take_lesson(2),
+    :teach(2),
+    :teach(5),
+    :define_latest(:tuck),
+    :define_latest(:tuck),
+    :define(:fold, [trick, wriggle]),
+    :forget(:tuck),
+    :forget(:fold),
+    :forget(:fold),
+    :forget_wriggle,
+    :play([wriggle, trick, trick]),
+    :forget(:tuck),
+    :define(:tuck, [wriggle, wriggle]),
+    :play_latest,
+    :undo,
+  ])
 }
