@@ -1,4 +1,5 @@
 import random
+import ./samples
 
 // Plays the lesson, and checks its promise against what was done beforehand.
 fn take_lesson(edit game: Game, lesson: Lesson) {
@@ -36,4 +37,84 @@ test "a lesson uses the player's trick, even backwards" {
   game.define("nothing", notation.parse("flop flop'"))
   game.play(notation.parse("tuck"))
   expect easiest(game)?.moves == notation.parse("tuck'")
+}
+
+// Where some arms are, and whether each is twisted.
+fn places(position: Arrangement, arms: [Sleeve]) -> List<(Sleeve, Bool)> {
+  arms.map(arm => (position.sleeve_of[arm], position.is_inside_out[position.sleeve_of[arm]]))
+}
+
+// What any one word can do. No effect on eight sleeves takes more than 30 repeats to come round.
+fn one_word_effects(known: Book, names: [Text]) -> List<Arrangement> {
+  var effects = Set<Arrangement>()
+  for name in names {
+    for times in 1..=30 {
+      for mark in ["", "'"] { effects.add(samples.effect_of(known, "{name}{times}{mark}")) }
+    }
+  }
+
+  effects.keys()
+}
+
+// Widens from the start alone, and says whether so many moves are enough for these sleeves.
+fn can_fix_within(limit: Int, start: Arrangement, effects: [Arrangement], goal: [Sleeve]) -> Bool {
+  var seen = Set.of([places(start, goal)]), edge: List<Arrangement> = [start]
+  for _ in 0..limit {
+    for from in replace(edit edge, []) {
+      for effect in effects {
+        position = from.then(effect)
+        if not seen.has(places(position, goal)) { edge.push(position) }
+        seen.add(places(position, goal))
+      }
+    }
+  }
+
+  seen.has(places(dressed(), goal))
+}
+
+// Names two tricks, one made of the other, and returns all the names that can be typed.
+fn name_tricks(edit game: Game) -> List<Text> {
+  wriggles = game.known.dealt.map(wriggle => wriggle.name)
+  [a, b, c, ..] = wriggles else panic("three wriggles are dealt")
+  game.define("tuck", notation.parse("{a} {b} {a}' {b}'"))
+  game.define("fold", notation.parse("{c}2 tuck'"))
+  wriggles + ["tuck", "fold"]
+}
+
+fn shortest_lesson(game: Game, effects: [Arrangement], sleeve: Sleeve) -> Lesson {
+  lesson = for_sleeve(game, sleeve)
+  goal = game.position.effect.done_sleeves() + [sleeve]
+  expect not can_fix_within(lesson.moves.size - 1, game.position.effect, effects, goal)
+  lesson
+}
+
+test "a plain search can't beat the first lessons of a real hand" (seed: Int, order: [Sleeve; 3]) {
+  var game = Game.new(seed)
+  names = name_tricks(edit game)
+  effects = one_word_effects(game.known, names)
+  for sleeve in order {
+    done = game.position.effect.done_sleeves()
+    if done.has(sleeve) or done.size > 2 { continue }  // A plain search of more arms is too slow.
+    take_lesson(edit game, shortest_lesson(game, effects, sleeve))
+  }
+}
+
+test "a plain search can't beat the lessons for a nearly dressed octopus" {
+  var game = Game.new(each(7, 12))
+  while easiest(game) is some(lesson) { take_lesson(edit game, lesson) }
+  names = name_tricks(edit game)
+  effects = one_word_effects(game.known, names)
+  slip =
+    each("fold3'", "{names[0]}2 tuck", "{names[1]}' tuck2 {names[1]}", "tuck {names[2]}3 fold'")
+  game.play(notation.parse(slip))
+  for sleeve in all_sleeves.filter(sleeve => not game.position.effect.is_done(sleeve)) {
+    expect shortest_lesson(game, effects, sleeve).moves.size <= slip.words().count()
+  }
+}
+
+test "of equally easy sleeves, the lowest is taught" {
+  game = Game.new(7)
+  sizes = all_sleeves.map(sleeve => for_sleeve(game, sleeve).moves.size)
+  expect sizes[0] > 1 and sizes[1] == 1 and sizes[2] == 1
+  expect easiest(game)?.sleeve == 1
 }
