@@ -14,7 +14,27 @@ test "each wriggle has its own name, cycles several arms in one ring and turns c
 
     expect 3 <= moved.size <= 5 and ring.size == moved.size
     expect 1 <= effect.inside_out_sleeves().size <= 2
+    expect effect.inside_out_sleeves().all(cuff => ring.has(cuff))
   }
+}
+
+test "every hand that's dealt is a good one" (seed: Int) {
+  var rng = random.new(seed)
+  hand = wriggles(edit rng).map(wriggle => wriggle.effect)
+  rings = hand.map(effect => Set.of(effect.swapped_sleeves()))
+  expect hand.any(effect => effect.inside_out_sleeves().size == 1)
+  expect rings.all(ring => rings.count(other => other == ring) == 1)
+  expect rings.any(ring => rings.any(other => ring.intersection(other).size == 1))
+
+  // An arm can go all round a ring, and on to any ring that touches it.
+  var linked = copy rings[0]
+  for _ in rings {
+    for ring in rings {
+      if linked.has_any(ring) { linked.add_all(ring) }
+    }
+  }
+
+  expect linked.size == 8
 }
 
 test "every seed has a muddle" (seed: Int) {

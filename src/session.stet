@@ -93,7 +93,8 @@ pub proof fn do_keeps_the_promise(asked: Session, wanted: Sleeve?, taught: Sessi
   claim if wanted is some(sleeve) { after.is_done(sleeve) }
 }
 
-pub fn Session.new(seed: Int) -> Session { Session { seed, game: Game.new(seed) } }
+// This and `respond` can't use the clock or chance, so a seed and the lines typed decide the game.
+pub fn Session.new(seed: Int) -> Session uses nothing { Session { seed, game: Game.new(seed) } }
 
 pub fn Session.welcome(self) -> List<Text> {
   title: List<Text> = [
@@ -107,7 +108,7 @@ pub fn Session.welcome(self) -> List<Text> {
   title + @look() + ["", hint]
 }
 
-pub fn Session.respond(edit self, line: Str) -> List<Text> {
+pub fn Session.respond(edit self, line: Str) -> List<Text> uses nothing {
   claim if command.parse(line) returns some(asked) and (old self).accepts(asked) {
     @has_obeyed(old self, asked)
   } else {

@@ -20,6 +20,12 @@ for seed in $(seq 1 200) -1 9223372036854775807; do
   expect_text 'Eight sleeves, all right!'
 done
 
+# Players pass seeds on, so each has to keep its wriggles, its first muddle and those that follow.
+for seed in $(seq -50 50); do
+  printf 'muddle\nmuddle\n' | "$PROGRAM" --seed="$seed"
+done | grep -E '^  (cuff|arm) | moves arms ' | cksum > out
+expect_text '2179451503 51956'
+
 # A million moves on one line. Eight jigs change nothing.
 { printf 'try '; yes jig | head -n 1000000 | tr '\n' ' '; echo; } | "$PROGRAM" --seed 7 > out
 expect_text 'It changes nothing.'
