@@ -19,12 +19,8 @@ pub fn wriggles(edit rng: Rng) -> List<Wriggle> {
   picked = rng.sample(wriggle_names, count)
   spec unsorted = picked
   names = picked.sorted()
-  prove wriggle_names.all_distinct(name => name)
   prove unsorted.all_distinct(name => name)
   proof permutation_distinct(unsorted, names, name => name)
-  prove every later in 0..count {
-    every earlier in 0..later { names[earlier] != names[later] }
-  }
 
   loop {
     hand =

@@ -106,7 +106,6 @@ fn fewest_moves(game: Game, goal: [Sleeve]) -> List<Move> {
 
   choices = every_move(game.known)
   effects = choices.map(choice => choice.effect)
-  prove offers_every_move(effects, game.known)
   found = search.shortest_route(game.position.effect, effects, goal)
 
   // A lesson is always found, since the way back to a dressed octopus is one.
@@ -117,17 +116,10 @@ fn fewest_moves(game: Game, goal: [Sleeve]) -> List<Move> {
     if fixes(game, rival, goal) { route.size <= rival.size }
   } by {
     moves_make_a_route(game.known, effects, game.position.effect, rival)
-    prove search.is_route(
-      rival_of(game.known, effects, rival).route,
-      game.position.effect,
-      effects,
-      goal,
-    )
   }
 
   var moves = List<Move>()
   for at, chosen in route {
-    invariant moves.size == at
     invariant performed(game.position.effect, game.known.spelled_out(moves))
       == search.followed(game.position.effect, effects, route[..at])
 
@@ -163,7 +155,6 @@ fn every_move(known: Book) -> List<Choice> {
     var times = 1
     while known.effect_of(Move { name, times }) != dressed() {
       invariant every effect in seen { offers(choices, effect) }
-      invariant seen.has(dressed()) and times >= 1
       invariant every move: Move {
         if names[..at].has(move.name) or move.name == name and move.times < times {
           seen.has(effect_in(known, move))

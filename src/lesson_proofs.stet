@@ -42,13 +42,10 @@ proof fn counts_wrap_around(known: Book, move: Move, period: Times, seen: Set<Ar
   once = if move.is_backwards { retraced(forwards) } else { forwards }
   prove known.spelled_out([Move { name: move.name, times: period }])
     == repetitions(forwards, period)
-  prove known.spelled_out([move]) == repetitions(once, move.times)
   trick.repeated_retracing_undoes(dressed(), forwards, period)
-  prove performed(dressed(), repetitions(once, period)) == dressed()
   if move.times > period {
     shorter = Move { ..move, times: move.times - period }
     counts_wrap_around(known, shorter, period, seen)
-    prove known.spelled_out([shorter]) == repetitions(once, shorter.times)
     trick.repetitions_add_up(once, period, shorter.times)
     trick.performed_in_two_parts(
       dressed(),

@@ -88,7 +88,10 @@ pub fn shortest_route(start: Arrangement, effects: [Arrangement], goal: [Sleeve]
       there = near.visit_at(place)
       onward = far.visit_at(place)
       proof followed_in_two_parts(start, effects, there.route, onward.route)
-      prove every arm in goal { agree_on(arm, there.position, onward.position) }
+
+      // Both visits are filed under the same place, so their arms that matter are alike.
+      prove whereabouts(there.position, goal) == whereabouts(onward.position, goal)
+      proof whereabouts_agree(there.position, onward.position, goal)
       prove every arm in goal { followed(there.position, effects, onward.route).is_done(arm) } by {
         same_route_works(arm, there.position, onward.position, effects, onward.route)
       }

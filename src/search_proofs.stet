@@ -144,8 +144,6 @@ proof fn whereabouts_agree(one: Arrangement, other: Arrangement, goal: [Sleeve])
 proof fn home_is_done(position: Arrangement, goal: [Sleeve]) {
   claim (whereabouts(position, goal) == whereabouts(dressed(), goal))
     == every sleeve in goal { position.is_done(sleeve) }
-
-  whereabouts_agree(position, dressed(), goal)
 }
 
 proof fn same_move_works(
@@ -188,7 +186,6 @@ proof fn finds_neighbor(
   neighbor = stepped(not side.is_near, position, effect)
   at = earlier.found[whereabouts(neighbor, goal)]
   visited = side.visits[at].position
-  prove side.has_found(stepped(side.is_near, visited, effect), goal)
   same_move_works(visited, neighbor, if side.is_near { effect } else { effect.backwards() }, goal)
   step_is_undone(side.is_near, position, effect)
 }
@@ -272,10 +269,6 @@ proof fn route_ends_within(
     route_ends_within(route, at, moves - 1, start, effects, goal)
   } else if at < route.size {
     route_ends_within(route, at + 1, moves - 1, start, effects, goal)
-    prove followed(start, effects, route[..at + 1])
-      == stepped(true, followed(start, effects, route[..at]), effects[route[at]])
-  } else {
-    home_is_done(followed(start, effects, route), goal)
   }
 }
 
@@ -299,6 +292,8 @@ proof fn is_longer_than_both(
     at = min(route.size, near_moves)
     route_leads_within(route[..at], near_moves, start, effects, goal)
     route_ends_within(route, at, far_moves, start, effects, goal)
+
+    // Both sides have been here, though they're apart.
     prove near.has_found(followed(start, effects, route[..at]), goal)
     prove far.has_found(followed(start, effects, route[..at]), goal)
   }

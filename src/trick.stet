@@ -131,7 +131,6 @@ pub proof fn repeated_retracing_undoes(start: Arrangement, wriggles: [Arrangemen
     repeated_retracing_undoes(start, wriggles, times - 1)
     repetitions_add_up(back, 1, times - 1)
     prove repetitions(back, 1) == back
-    performed_in_two_parts(start, earlier, wriggles)
     performed_in_two_parts(
       performed(start, repetitions(wriggles, times)),
       back,
