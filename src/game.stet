@@ -92,6 +92,7 @@ pub proof fn can_always_be_won(game: Game) {
 
 pub fn Game.new(seed: Int) -> Game {
   claim is_all_wrong(result.position.effect) and result.turns.is_empty()
+  claim 3 <= result.known.dealt.size <= 4
 
   var rng = random.new(seed)
   known = Book.new(deal.wriggles(edit rng))
