@@ -8,6 +8,8 @@
 - **May a wriggle be done backwards?** SPEC.md says that the octopus knows only three or four. Here
   it may, since that's the same as doing the wriggle forwards a few more times.
 - **Should tricks outlive the program?** SPEC.md names no file, so nothing is saved.
+- **How long may a lesson take?** SPEC.md sets no limit. Here a lesson is always the shortest, even
+  on the rare hand where finding it takes seconds and hundreds of megabytes.
 
 ## Rules that must always hold
 1. Every sleeve always holds exactly one arm.
@@ -17,6 +19,7 @@
 5. Whenever I ask, I'm taught a trick that fixes the sleeve and keeps all those that I've done.
 6. A summary tells the truth about a sequence, and asking for one doesn't move the octopus.
 7. The same seed deals the same puzzle.
+8. A line that's refused changes nothing, and `undo` and `restart` take me back to where I was.
 
 ## Other rules that a player would notice
 - A sleeve is done when it holds its own arm and is the right way out.

@@ -32,20 +32,41 @@ Leave out `--seed` for a random puzzle. With seed 7, you could type these lines 
 
 ## What's proved
 
-- Every sleeve always holds exactly one arm.
+These hold for every seed and every line, from the point where the line has been read as a command
+to the point where the answer is put into words. They're about replies that finish.
+
+- Every sleeve always holds exactly one arm. A wriggle sends the arms around its ring, each with its
+  twist, and then turns its cuffs.
 - From any position, a sequence or a named trick has precisely the effect of its wriggles performed
-  in order, however it's nested, repeated or reversed. Naming or forgetting one trick doesn't change
-  what another does.
-- Every muddle has each arm in the wrong sleeve and at least two sleeves inside out, and is reached
-  by the dealt wriggles. Whatever you do next, they can still dress the octopus.
-- A trick that's taught fixes its sleeve, and restores every sleeve that was done when you asked.
-- Asking for a summary or a lesson doesn't move the octopus.
+  in order, however it's nested, repeated or reversed.
+- Naming or forgetting a trick doesn't move the octopus, or change what another trick does. A
+  forgotten name is gone, and a trick always does what the moves that it was written with would do.
+- Every muddle has each arm in the wrong sleeve and two to six sleeves inside out, and is reached by
+  the three or four dealt wriggles. Whatever you do next, they can still dress the octopus.
+- The search for a lesson never comes up empty. The lesson fixes its sleeve and restores every
+  sleeve that was done when you asked, and no sequence that you could type does that in fewer moves.
+  A bare `teach` picks the sleeve with the shortest lesson, and the lowest of those that tie.
+- Straight after `teach`, `do` plays the moves of the lesson that was shown, and keeps its promise.
+- `try` summarizes the true effect of its moves, and finds the rings that the arms really go around.
+  `try`, `teach`, `look` and `help` don't move the octopus.
+- `undo` goes back to where the last line of moves was played from, and `restart` to the muddle that
+  you were given. Both keep your tricks.
+- A line that's refused changes nothing. A command is refused only for one of the reasons in
+  `Session.accepts`, and any other is carried out.
+
+The compiler also checks that a game uses no clock or chance beyond its seed.
 
 ## What's only tested
 
-- That what you type is read correctly, that one wriggle moves arms and cuffs as its description
-  says, and that the pictures, summaries and lessons are printed truthfully. Whole games are checked
-  against a pencil-and-paper model that knows only what's on the screen.
-- That a lesson is always found, and that it's the shortest.
-- That dealing always ends, and that a seed always deals the same puzzle.
-- That `undo` and `restart` go back to the right position.
+- That what you type is read correctly, and that the pictures, summaries, lessons, lists of tricks
+  and counts of moves are printed truthfully. That includes what a summary says about repeats, and
+  about the sleeves that it would fix or spoil. Whole games are checked against a pencil-and-paper
+  model that knows only what's on the screen.
+- That a dealt wriggle is one ring of three to five arms, that the hand follows the other rules in
+  NOTES.md, and that a seed deals the same puzzle from one release to the next.
+- That every reply finishes, without a crash. In particular, dealing scrambles at random until the
+  muddle is all wrong. So that rule is checked on every deal, and only tests show that dealing ends.
+- What a lesson costs. Teaching a whole game usually takes a few milliseconds, but about one seed in
+  a thousand takes over a second. The worst of the first 28,000 take about 3 s or 770 MB. Tests hold
+  seeds 7, 1833 and 8181 to budgets of work and memory. Other orders of sleeves, and other tricks,
+  have no budget.
