@@ -1,8 +1,10 @@
 // Keeps watch on the work that lessons take. test/hard_hands.sh does the same for their memory.
+import random
 import tasks
+import ./arrangement { all_sleeves }
 import ./game { Game }
 import ./lesson
-import ./notation
+import ./notation { Move }
 
 fn longest_lesson(seed: Int) -> Int {
   var game = Game.new(seed), longest = 0
@@ -49,4 +51,51 @@ test "a few tricks that don't help don't stall a lesson" {
   // This is all that the same hand is allowed without them.
   taught = tasks.isolated(limits: tasks.Limits { cpu: :total(17s) }, () => lesson.easiest(game))
   expect taught?.moves.size == 12
+}
+
+// With seed 8181, this leaves just cuff 6 to turn, which takes eighteen moves.
+const way_to_hard_cuff = """
+  squirm' sway2 bob' sway2 bob' sway2 bob squirm bob' squirm bob squirm2' squirm sway' bob squirm
+  bob' sway squirm2' squirm' bob' squirm' bob squirm2 bob' squirm' bob
+  """
+
+// Names thirty tricks that all leave out some of the wriggles. These are the costly kind, since
+// they give the search more moves to try, and may not bring its goal any nearer.
+fn name_tricks(edit game: Game, seed: Int) {
+  var rng = random.new(seed), name = "trick"
+  wriggles = rng.sample(game.known.dealt, rng.between(2, game.known.dealt.size - 1))
+  for _ in 0..30 {
+    name += "x"
+    game.define(name, List.filled_by(rng.between(2, 8), _ => {
+      Move { name: wriggles[rng.below(wriggles.size)].name, times: rng.between(1, 3) }
+    }))
+  }
+}
+
+const lesson_limits = tasks.Limits { cpu: :total(17s), memory: 64 << 20 }
+
+test "no tricks make a hard lesson slow or large" (tricks_seed: Int) {
+  set_time_limit(120s)
+  (seed, way, longest) = each((1833, way_to_hard_swap, 12), (8181, way_to_hard_cuff, 18))
+  var game = Game.new(seed)
+  game.play(notation.parse(way))
+  name_tricks(edit game, tricks_seed)
+  taught = tasks.isolated(limits: lesson_limits, () => lesson.easiest(game))
+  expect taught is some(found) and found.kept.size >= 6 and found.moves.size <= longest
+}
+
+test "no hand, tricks or order of sleeves make a lesson slow or large" (
+  seed: Int,
+  tricks_seed: Int,
+  order_seed: Int,
+) {
+  set_time_limit(120s)
+  var game = Game.new(seed), order = copy all_sleeves[..], rng = random.new(order_seed)
+  name_tricks(edit game, tricks_seed)
+  rng.shuffle(edit order)
+  for sleeve in order {
+    game.play(tasks.isolated(limits: lesson_limits, () => lesson.for_sleeve(game, sleeve)).moves)
+  }
+
+  expect game.is_won()
 }
