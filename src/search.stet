@@ -1,10 +1,12 @@
 // Finds the fewest moves that leave some chosen sleeves done.
 //
-// There are up to ten million arrangements, so the search works from both ends at once, and only
-// has to visit a small fraction before the two sides meet.
+// The search works from both ends at once, so it usually visits few positions before the sides
+// meet. On some hands they cover millions first, and each of the player's tricks is more moves to
+// try from all of those. So it moves whole regions, and never one position at a time.
 part search_proofs
 
-import ./arrangement { Arm, Arrangement, Sleeve, dressed, per_sleeve }
+import ./arrangement { Arrangement, Sleeve, dressed }
+import ./region { Place, Region }
 
 // The moves to make, as positions in a list of effects.
 pub type Route = List<Size>
@@ -27,27 +29,11 @@ pub spec fn is_route(
 // Any route at all, even one that's too long to store.
 pub spec data Rival { route: List<Size> }
 
-// The sleeve and twist of each arm that matters. Positions that agree on these need the same moves.
-type Whereabouts = [u8; 8]
+// The near side's end is the start, and the far side's is a dressed octopus.
+data End { is_near: Bool, place: Place }
 
-fn whereabouts(position: Arrangement, goal: [Sleeve]) -> Whereabouts {
-  per_sleeve(arm => {
-    sleeve = position.sleeve_of[arm]
-    twist = if position.is_inside_out[sleeve] { 1 } else { 0 }
-    if goal.has(arm) { u8(2 * sleeve + twist) } else { u8(0) }
-  })
-}
-
-data Visit { position: Arrangement, route: Route }
-
-// The visits are in order of distance, and those from `edge` on are the farthest.
-type Side {
-  is_near: Bool,
-  visits: List<Visit>,
-  edge: Size,
-  found: Map<Whereabouts, Size>,
-  depth: ProofOnly<Int>,  // How many times it has been widened.
-}
+// `within[n]` has the places that are at most n moves from the end.
+type Side { end: End, within: List<Region> }
 
 // Returns none if no moves can do it.
 pub fn shortest_route(start: Arrangement, effects: [Arrangement], goal: [Sleeve]) -> Route? {
@@ -61,43 +47,33 @@ pub fn shortest_route(start: Arrangement, effects: [Arrangement], goal: [Sleeve]
   }
 
   if goal.all(sleeve => start.is_done(sleeve)) { return [] }
-  var near = Side.new(true, start, goal), far = Side.new(false, dressed(), goal)
-  proof starts_thorough(near, start, effects, goal)
-  proof starts_thorough(far, start, effects, goal)
-  proof home_is_done(start, goal)
-  while near.edge_size() > 0 and far.edge_size() > 0 {
-    invariant near.is_near and near.is_sound(start, effects, goal)
-    invariant not far.is_near and far.is_sound(start, effects, goal)
-    invariant near.is_thorough(start, effects, goal) and far.is_thorough(start, effects, goal)
-    invariant are_apart(near, far)
+  var near = Side.new(End { is_near: true, place: Place.of(start, goal) })
+  var far = Side.new(End { is_near: false, place: Place.of(dressed(), goal) })
+  proof region.home_is_done(start, goal)
+  while not near.is_stuck() and not far.is_stuck() {
+    invariant are_ends(near.end, far.end, start, goal)
+    invariant near.is_exact(effects) and far.is_exact(effects)
+    invariant near.reach().is_apart_from(far.reach())
 
-    spec searched = near.depth + far.depth
+    spec searched = near.depth() + far.depth()
     prove every rival: Rival {
       if is_route(rival.route, start, effects, goal) { rival.route.size > searched }
     } by {
-      is_longer_than_both(rival.route, near, near.depth, far, far.depth, start, effects, goal)
+      is_longer_than_both(rival.route, near, near.depth(), far, far.depth(), start, effects, goal)
     }
 
-    met = if near.edge_size() <= far.edge_size() {
-      near.widen(far, proof_only(start), effects, goal)
+    met = if near.reach().seating_count() <= far.reach().seating_count() {
+      near.widen(far.reach(), effects)
     } else {
-      far.widen(near, proof_only(start), effects, goal)
+      far.widen(near.reach(), effects)
     }
 
     if met is some(place) {
-      there = near.visit_at(place)
-      onward = far.visit_at(place)
-      proof followed_in_two_parts(start, effects, there.route, onward.route)
-
-      // Both visits are filed under the same place, so their arms that matter are alike.
-      prove whereabouts(there.position, goal) == whereabouts(onward.position, goal)
-      proof whereabouts_agree(there.position, onward.position, goal)
-      prove every arm in goal { followed(there.position, effects, onward.route).is_done(arm) } by {
-        same_route_works(arm, there.position, onward.position, effects, onward.route)
-      }
-
-      prove there.route.size + onward.route.size <= searched + 1
-      return there.route + onward.route
+      there = near.route(place, near.depth() + 1, effects)
+      onward = far.route(place, far.depth() + 1, effects)
+      proof halves_make_a_route(there, place, onward, start, effects, goal)
+      prove there.size + onward.size <= searched + 1
+      return there + onward
     }
   }
 
@@ -108,68 +84,67 @@ pub fn shortest_route(start: Arrangement, effects: [Arrangement], goal: [Sleeve]
   none
 }
 
-fn Side.new(is_near: Bool, position: Arrangement, goal: [Sleeve]) -> Side {
-  Side {
-    is_near,
-    visits: [Visit { position, route: [] }],
-    edge: 0,
-    found: Map.of_pairs([(whereabouts(position, goal), Size(0))]),
-    depth: proof_only(0),
-  }
+// What a move does to a place, on the way out from this end and on the way back in.
+fn End.outward(self, effect: Arrangement) -> Arrangement {
+  if @is_near { effect } else { effect.backwards() }
 }
 
-fn Side.edge_size(self) -> Int { @visits.size - @edge }
+fn End.inward(self, effect: Arrangement) -> Arrangement { @outward(effect).backwards() }
 
-fn Side.visit_at(self, place: Whereabouts) -> Visit { @visits[@found[place]] }
+fn Side.new(end: End) -> Side { Side { end, within: [Region.of(end.place)] } }
 
-// Goes one move further, and stops at the first place that the other side has reached. The sides
+fn Side.depth(self) -> Int { @within.size - 1 }
+
+fn Side.reach(self) -> read Region { @within[@depth()] }
+
+fn Side.is_stuck(self) -> Bool { @depth() > 0 and @reach() == @within[@depth() - 1] }
+
+// Goes one move further, unless that leads to a place that the other side has reached. The sides
 // had none in common, so no route is shorter than the one through that place.
-fn Side.widen(
-  edit self,
-  other: Side,
-  start: ProofOnly<Arrangement>,
-  effects: [Arrangement],
-  goal: [Sleeve],
-) -> Whereabouts? {
-  proved require @is_sound(start, effects, goal)
-  proved require @is_thorough(start, effects, goal) and @edge < @visits.size
-  proved require are_apart(self, other)
-  claim @is_sound(start, effects, goal) and @is_near == old @is_near
-  claim @has_no_route_over(old @depth + 1)
-  claim if result is none {
-    @is_thorough(start, effects, goal) and are_apart(self, other)
+fn Side.widen(edit self, other: Region, effects: [Arrangement]) -> Place? {
+  proved require @is_exact(effects) and @reach().is_apart_from(other)
+  claim @is_exact(effects) and @end == old @end
+  claim if result is some(met) {
+    identical(self, old self) and other.has(met) and is_within(@depth() + 1, met, @end, effects)
+  } else {
+    @reach().is_apart_from(other)
   }
 
-  old_size = @visits.size
-  for at in @edge..old_size {
-    invariant @is_sound(start, effects, goal)
-    invariant @has_grown_from(old self) and @has_no_route_over(@depth + 1)
-    invariant @has_expanded(at, effects, goal)
-    invariant are_apart(self, other)
-
-    from = @visits[at]
-    for choice, effect in effects {
-      invariant @is_sound(start, effects, goal)
-      invariant @has_grown_from(old self) and @has_no_route_over(@depth + 1)
-      invariant @has_expanded(at, effects, goal)
-      invariant are_apart(self, other)
-      invariant every tried in effects[..choice] {
-        @has_found(stepped(@is_near, from.position, tried), goal)
-      }
-
-      position = from.position.then(if @is_near { effect } else { effect.backwards() })
-      place = whereabouts(position, goal)
-      if @found.has(place) { continue }
-      route: Route = if @is_near { from.route + [choice] } else { [choice] + from.route }
-      proof stepping_back(from.position, effects, choice, from.route)
-      @found[place] = @visits.size
-      @visits.push(Visit { position, route })
-      if other.found.has(place) { return place }
+  var wider = copy @reach()
+  for at, effect in effects {
+    invariant wider.is_apart_from(other)
+    invariant every place: Place {
+      wider.has(place)
+        == (@reach().has(place)
+          or any tried in effects[..at] { @reach().has(place.then(@end.inward(tried))) })
     }
+
+    if wider.add_moved(@reach(), @end.outward(effect), other) is some(met) { return met }
   }
 
-  @edge = old_size
-  @depth = proof_only(@depth + 1)
-  proof covers_one_more(old self, self, old @depth, start, effects, goal)
+  prove every place: Place {
+    wider.has(place) == is_within(@depth() + 1, place, @end, effects)
+  }
+
+  @within.push(wider)
   none
+}
+
+// The route between the side's end and a place that's within so many moves of it.
+fn Side.route(self, place: Place, moves: Int, effects: [Arrangement]) -> Route {
+  proved require @is_exact(effects) and 0 <= moves <= @depth() + 1
+  proved require is_within(moves, place, @end, effects)
+  decreases moves
+  claim links(result, @end, place, effects) and result.size <= moves
+  claim if moves > 0 and @within[moves - 1].has(place) { result.size < moves }
+
+  if moves == 0 { return [] }
+  closer = @within[moves - 1]
+  if closer.has(place) { return @route(place, moves - 1, effects) }
+  found = effects.find_where(effect => closer.has(place.then(@end.inward(effect))))
+  prove found is not none
+  choice = found else never
+  rest = @route(place.then(@end.inward(effects[choice])), moves - 1, effects)
+  proof links_one_more(rest, choice, @end, place, effects)
+  if @end.is_near { rest + [choice] } else { [choice] + rest }
 }
