@@ -22,23 +22,20 @@ fn longest_lesson_within(budget: Duration, seed: Int) -> Int {
   tasks.isolated(limits: tasks.Limits { cpu: :total(budget) }, () => longest_lesson(seed))
 }
 
-test "a usual hand is taught with little work" { expect longest_lesson_within(28ms, 7) == 5 }
+test "a usual hand is taught with little work" { expect longest_lesson_within(25ms, 7) == 5 }
 
-test "the slowest hand that we know of is taught within its budget" {
-  set_time_limit(120s)
-  expect longest_lesson_within(17s, 1833) == 12
+test "a hand that needs a long lesson is taught within its budget" {
+  expect longest_lesson_within(380ms, 1833) == 12
 }
 
-test "a hand that needs a very long lesson is taught within its budget" {
-  set_time_limit(120s)
-  expect longest_lesson_within(11s, 8181) == 18
+test "the slowest hand that we know of is taught within its budget" {
+  expect longest_lesson_within(1s, 8181) == 18
 }
 
 // With seed 1833, this leaves just arms 6 and 8 to swap, which takes twelve moves.
 const way_to_hard_swap = "squirm bob' jig4 bob3 bob jig2' bob' zip' jig zip jig3 bob3 jig bob3"
 
 test "a few tricks that don't help don't stall a lesson" {
-  set_time_limit(120s)
   var game = Game.new(1833)
   game.play(notation.parse(way_to_hard_swap))
   game.define("tuck", notation.parse("bob zip bob' zip'"))
@@ -47,9 +44,7 @@ test "a few tricks that don't help don't stall a lesson" {
   game.define("hem", notation.parse("fold2 bob'"))
   game.define("darn", notation.parse("tuck bob2"))
   game.define("knit", notation.parse("zip2 bob"))
-
-  // This is all that the same hand is allowed without them.
-  taught = tasks.isolated(limits: tasks.Limits { cpu: :total(17s) }, () => lesson.easiest(game))
+  taught = tasks.isolated(limits: tasks.Limits { cpu: :total(2s) }, () => lesson.easiest(game))
   expect taught?.moves.size == 12
 }
 
@@ -72,6 +67,7 @@ fn name_tricks(edit game: Game, seed: Int) {
   }
 }
 
+// This leaves room for thirty tricks that each have many different repeats.
 const lesson_limits = tasks.Limits { cpu: :total(17s), memory: 64 << 20 }
 
 test "no tricks make a hard lesson slow or large" (tricks_seed: Int) {

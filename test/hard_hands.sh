@@ -10,9 +10,9 @@ fi
 
 for _ in 1 2 3 4 5 6 7 8; do printf 'teach\ndo\n'; done > lessons
 
-# usage: expect_taught SEED MEGABYTES SECONDS
+# usage: expect_taught SEED MEGABYTES SECONDS < LINES
 expect_taught() {
-  command time -f '%M %U' -o usage "$PROGRAM" --seed "$1" < lessons > out
+  command time -f '%M %U' -o usage "$PROGRAM" --seed "$1" > out
   grep -qF 'Eight sleeves, all right!' out || { echo "seed $1 wasn't won"; exit 1; }
   read -r kilobytes seconds < usage
   megabytes=$((kilobytes / 1024))
@@ -22,6 +22,19 @@ expect_taught() {
   fi
 }
 
-expect_taught 7 32 1
-expect_taught 1833 520 30  # This takes about 420 MB and 3 s.
-expect_taught 8181 950 30  # This takes about 770 MB and 2 s.
+expect_taught 7 32 1 < lessons
+expect_taught 1833 32 2 < lessons
+expect_taught 8181 32 2 < lessons  # This takes about 11 MB and 0.05 s.
+
+# Just two arms are left to swap, which takes twelve moves. Then come a thousand tricks that don't
+# help, each made of the two before it.
+{
+  echo "squirm bob' jig4 bob3 bob jig2' bob' zip' jig zip jig3 bob3 jig bob3"
+  seq 2 1001 | awk '
+    BEGIN { print "name t0 = bob"; print "name t1 = zip" }
+    { print "name t" $1 " = t" $1 - 1 " t" $1 - 2 ($1 % 7 ? " bob" : " zip") }
+  ' | tr '0-9' 'a-j'
+  printf 'teach\ndo\n'
+} > lines
+expect_taught 1833 32 30 < lines  # This takes about 7 MB and 2 s.
+[ "$(grep -c 'has learned a trick' out)" = 1002 ]
