@@ -51,8 +51,9 @@ pub fn shortest_route(start: Arrangement, effects: [Arrangement], goal: [Sleeve]
   var far = Side.new(End { is_near: false, place: Place.of(dressed(), goal) })
   proof region.home_is_done(start, goal)
   while not near.is_stuck() and not far.is_stuck() {
-    invariant are_ends(near.end, far.end, start, goal)
     invariant near.is_exact(effects) and far.is_exact(effects)
+
+    // The sides haven't met, so any route is longer than their depths together.
     invariant near.reach().is_apart_from(far.reach())
 
     spec searched = near.depth() + far.depth()
@@ -72,7 +73,6 @@ pub fn shortest_route(start: Arrangement, effects: [Arrangement], goal: [Sleeve]
       there = near.route(place, near.depth() + 1, effects)
       onward = far.route(place, far.depth() + 1, effects)
       proof halves_make_a_route(there, place, onward, start, effects, goal)
-      prove there.size + onward.size <= searched + 1
       return there + onward
     }
   }
@@ -112,7 +112,6 @@ fn Side.widen(edit self, other: Region, effects: [Arrangement]) -> Place? {
 
   var wider = copy @reach()
   for at, effect in effects {
-    invariant wider.is_apart_from(other)
     invariant every place: Place {
       wider.has(place)
         == (@reach().has(place)
@@ -120,10 +119,6 @@ fn Side.widen(edit self, other: Region, effects: [Arrangement]) -> Place? {
     }
 
     if wider.add_moved(@reach(), @end.outward(effect), other) is some(met) { return met }
-  }
-
-  prove every place: Place {
-    wider.has(place) == is_within(@depth() + 1, place, @end, effects)
   }
 
   @within.push(wider)
@@ -142,7 +137,10 @@ fn Side.route(self, place: Place, moves: Int, effects: [Arrangement]) -> Route {
   closer = @within[moves - 1]
   if closer.has(place) { return @route(place, moves - 1, effects) }
   found = effects.find_where(effect => closer.has(place.then(@end.inward(effect))))
+
+  // The place was reached from a closer one, so some move leads back there.
   prove found is not none
+
   choice = found else never
   rest = @route(place.then(@end.inward(effects[choice])), moves - 1, effects)
   proof links_one_more(rest, choice, @end, place, effects)

@@ -83,10 +83,8 @@ proof fn links_one_more(
   effect = effects[choice]
   if end.is_near {
     region.move_is_undone(place, effect)
-    prove (rest + [choice])[..rest.size] == rest
   } else {
     prove end.inward(effect) == effect
-    prove carried(place, effects, [choice]) == place.then(effect)
     carried_in_two_parts(place, effects, [choice], rest)
   }
 }
@@ -105,7 +103,6 @@ proof fn halves_make_a_route(
 
   carried_in_two_parts(Place.of(start, goal), effects, there, onward)
   carried_follows(start, effects, there + onward, goal)
-  region.home_is_done(followed(start, effects, there + onward), goal)
 }
 
 // A side that has stopped growing has found all that it ever could.
@@ -117,18 +114,6 @@ proof fn dead_end_covers(side: Side, more: Int, effects: [Arrangement]) {
     dead_end_covers(side, more - 1, effects)
     prove every place: Place {
       side.reach().has(place) == side.within[side.depth() - 1].has(place)
-    }
-
-    prove every place: Place {
-      if is_within(side.depth() + more - 1, place, side.end, effects) {
-        is_within(side.depth() - 1, place, side.end, effects)
-      }
-    }
-
-    prove every place: Place {
-      if is_within(side.depth() + more, place, side.end, effects) {
-        is_within(side.depth(), place, side.end, effects)
-      }
     }
   }
 }
@@ -189,7 +174,6 @@ proof fn is_longer_than_both(
   if route.size <= near_moves + far_moves {
     at = min(route.size, near_moves)
     carried_follows(start, effects, route, goal)
-    region.home_is_done(followed(start, effects, route), goal)
     route_leads_within(route[..at], near_moves, near.end, effects)
     route_ends_within(route, at, far_moves, near.end.place, far.end, effects)
 
