@@ -8,8 +8,12 @@
 - **May a wriggle be done backwards?** SPEC.md says that the octopus knows only three or four. Here
   it may, since that's the same as doing the wriggle forwards a few more times.
 - **Should tricks outlive the program?** SPEC.md names no file, so nothing is saved.
+- **Should `do` be refused when its lesson no longer applies?** Here it plays the latest moves, even
+  after a refused `teach`, an `undo` or a new `muddle`. So `teach` and `do` after a win play the
+  last moves again, and may undress the octopus, though `undo` takes that back. To refuse that `do`,
+  a refused `teach` would have to clear the latest moves, which rule 8 forbids.
 - **How long may a lesson take?** SPEC.md sets no limit. Here a lesson is always the shortest, even
-  on the rare hand where finding it takes seconds and hundreds of megabytes.
+  though that takes seconds on a rare hand with a thousand tricks.
 
 ## Rules that must always hold
 1. Every sleeve always holds exactly one arm.
@@ -31,8 +35,12 @@
 - Each word of a sequence is one move, even a trick or `jig3`. That's how a win is counted, and how
   a lesson is shortest. Moves that were undone don't count.
 - A lesson may use your tricks, and may disturb done sleeves along the way. Its promise is about the
-  position in which you asked. Of equally easy sleeves, `teach` picks the lowest.
-- Capitals don't matter. A name is a letter and then letters or hyphens, and can't be a command.
+  position in which you asked. Of equally easy sleeves, `teach` picks the lowest. Of equally short
+  lessons it may show any, and another release may show another.
+- Capitals don't matter. A name is made of a to z and hyphens, begins with a letter, and can't be a
+  command.
+- The mark for backwards may be curly, and may come before the count or after it. `do MOVES` is the
+  same as `MOVES`.
 - A name that's in use has to be forgotten before it's given again, and a trick can't be forgotten
   while another is written in terms of it.
 - A bare `do` or `name NAME` means the moves that were last tried, taught or done. Forgetting a

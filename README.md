@@ -46,13 +46,15 @@ to the point where the answer is put into words. They're about replies that fini
 - The search for a lesson never comes up empty. The lesson fixes its sleeve and restores every
   sleeve that was done when you asked, and no sequence that you could type does that in fewer moves.
   A bare `teach` picks the sleeve with the shortest lesson, and the lowest of those that tie.
-- Straight after `teach`, `do` plays the moves of the lesson that was shown, and keeps its promise.
+- Straight after a lesson is shown, `do` plays its moves, and keeps its promise. If `teach` was
+  refused, or the octopus has moved since, `do` still plays the latest moves, and promises nothing.
 - `try` summarizes the true effect of its moves, and finds the rings that the arms really go around.
   `try`, `teach`, `look` and `help` don't move the octopus.
 - `undo` goes back to where the last line of moves was played from, and `restart` to the muddle that
   you were given. Both keep your tricks.
-- A line that's refused changes nothing. A command is refused only for one of the reasons in
-  `Session.accepts`, and any other is carried out.
+- A line that's refused changes nothing. A command is carried out unless it uses an unknown name,
+  gives a name that's taken, forgets a wriggle or a trick that another uses, or has nothing to work
+  on: no latest moves, nothing to undo, or a sleeve that's already done.
 
 The compiler also checks that a game uses no clock or chance beyond its seed.
 
@@ -66,7 +68,7 @@ The compiler also checks that a game uses no clock or chance beyond its seed.
   NOTES.md, and that a seed deals the same puzzle from one release to the next.
 - That every reply finishes, without a crash. In particular, dealing scrambles at random until the
   muddle is all wrong. So that rule is checked on every deal, and only tests show that dealing ends.
-- What a lesson costs. Teaching a whole game usually takes a few milliseconds, but about one seed in
-  a thousand takes over a second. The worst of the first 28,000 take about 3 s or 770 MB. Tests hold
-  seeds 7, 1833 and 8181 to budgets of work and memory. Other orders of sleeves, and other tricks,
-  have no budget.
+- What a lesson costs. Teaching a whole game usually takes a few milliseconds, and the worst lesson
+  in the first 100,000 seeds takes about 0.05 s and 11 MB. Each trick is more moves to try, so on
+  the hardest hands that we know of, thirty take up to about 0.3 s, and a thousand about 2 s. Tests
+  hold those hands, and random hands, tricks and orders of sleeves, to budgets of work and memory.
