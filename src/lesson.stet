@@ -3,12 +3,13 @@ part lesson_proofs
 
 import ./arrangement { Arrangement, Sleeve, all_sleeves, dressed }
 import ./book { Book }
+import ./choice { Choice, choices_for, effect_in, one_more_move }
 import ./game { Game }
-import ./notation { Move, Times }
+import ./notation { Move }
 import ./picture
 import ./search { Rival }
 import ./summary
-import ./trick { performed, repetitions, retraced }
+import ./trick { performed, retraced }
 
 pub data Lesson { sleeve: Sleeve, kept: List<Sleeve>, moves: List<Move> }
 
@@ -130,12 +131,6 @@ fn fewest_moves(game: Game, goal: [Sleeve]) -> List<Move> {
   moves
 }
 
-data Choice { move: Move, effect: Arrangement }
-
-spec fn Choice.is_in(self, known: Book) -> Bool {
-  known.knows(@move.name) and @effect == performed(dressed(), known.spelled_out([@move]))
-}
-
 // Each different thing that one move can do, written in its simplest way.
 fn every_move(known: Book) -> List<Choice> {
   claim every choice in result { choice.is_in(known) }
@@ -152,29 +147,9 @@ fn every_move(known: Book) -> List<Choice> {
       if names[..at].has(move.name) { seen.has(effect_in(known, move)) }
     }
 
-    var times = 1
-    while known.effect_of(Move { name, times }) != dressed() {
-      invariant every effect in seen { offers(choices, effect) }
-      invariant every move: Move {
-        if names[..at].has(move.name) or move.name == name and move.times < times {
-          seen.has(effect_in(known, move))
-        }
-      }
-
-      for is_backwards in [false, true] {
-        move = Move { name, times, is_backwards }
-        effect = known.effect_of(move)
-        if not seen.has(effect) { choices.push(Choice { move, effect }) }
-        seen.add(effect)
-      }
-
-      times += 1
-    }
-
-    prove every move: Move {
-      if move.name == name { seen.has(effect_in(known, move)) }
-    } by {
-      counts_wrap_around(known, move, times, seen)
+    for choice in choices_for(known, name) {
+      if not seen.has(choice.effect) { choices.push(choice) }
+      seen.add(choice.effect)
     }
   }
 

@@ -1,19 +1,6 @@
 // Why a search of the different effects of one move covers every sequence that could be typed.
 part of lesson
 
-proof fn one_more_move(known: Book, start: Arrangement, moves: [Move], move: Move) {
-  claim performed(start, known.spelled_out(moves + [move]))
-    == performed(start, known.spelled_out(moves))
-      .then(performed(dressed(), known.spelled_out([move])))
-
-  trick.performed_in_two_parts(start, known.spelled_out(moves), known.spelled_out([move]))
-  trick.performed_as_one(performed(start, known.spelled_out(moves)), known.spelled_out([move]))
-}
-
-spec fn effect_in(known: Book, move: Move) -> Arrangement {
-  performed(dressed(), known.spelled_out([move]))
-}
-
 // An effect that changes nothing needn't be among the choices.
 spec fn offers(choices: [Choice], effect: Arrangement) -> Bool {
   effect == dressed() or any choice in choices { choice.effect == effect }
@@ -24,34 +11,6 @@ spec fn offers_every_move(effects: [Arrangement], known: Book) -> Bool {
     if known.knows(move.name) {
       effect_in(known, move) == dressed() or effects.has(effect_in(known, move))
     }
-  }
-}
-
-// If doing a move `period` times changes nothing, the lower counts are all that it has.
-proof fn counts_wrap_around(known: Book, move: Move, period: Times, seen: Set<Arrangement>) {
-  require effect_in(known, Move { name: move.name, times: period }) == dressed()
-  require seen.has(dressed())
-  require every lower: Move {
-    if lower.name == move.name and lower.times < period { seen.has(effect_in(known, lower)) }
-  }
-
-  decreases move.times
-  claim seen.has(effect_in(known, move))
-
-  forwards = known.wriggles_named(move.name)
-  once = if move.is_backwards { retraced(forwards) } else { forwards }
-  prove known.spelled_out([Move { name: move.name, times: period }])
-    == repetitions(forwards, period)
-  trick.repeated_retracing_undoes(dressed(), forwards, period)
-  if move.times > period {
-    shorter = Move { ..move, times: move.times - period }
-    counts_wrap_around(known, shorter, period, seen)
-    trick.repetitions_add_up(once, period, shorter.times)
-    trick.performed_in_two_parts(
-      dressed(),
-      repetitions(once, period),
-      repetitions(once, shorter.times),
-    )
   }
 }
 

@@ -1,0 +1,89 @@
+// The different things that one move can do, for a search to choose from.
+import ./arrangement { Arrangement, dressed }
+import ./book { Book }
+import ./notation { Move, Times }
+import ./trick { performed, repetitions, retraced }
+
+pub data Choice { move: Move, effect: Arrangement }
+
+pub spec fn effect_in(known: Book, move: Move) -> Arrangement {
+  performed(dressed(), known.spelled_out([move]))
+}
+
+pub spec fn Choice.is_in(self, known: Book) -> Bool {
+  known.knows(@move.name) and @effect == effect_in(known, @move)
+}
+
+// The move changes nothing, or else some choice does the same with a count that's no higher.
+pub spec fn covers(choices: [Choice], known: Book, move: Move) -> Bool {
+  effect_in(known, move) == dressed() or any choice in choices {
+    choice.effect == effect_in(known, move) and choice.move.times <= move.times
+  }
+}
+
+// Each different thing that one move of a wriggle or trick can do, written in its simplest way.
+pub fn choices_for(known: Book, name: Str) -> List<Choice> {
+  claim every choice in result { choice.move.name == name and choice.is_in(known) }
+  claim every move: Move {
+    if move.name == name { covers(result, known, move) }
+  }
+
+  var choices = List<Choice>(), times = 1
+  while known.effect_of(Move { name, times }) != dressed() {
+    invariant every move: Move {
+      if move.name == name and move.times < times { covers(choices, known, move) }
+    }
+
+    for is_backwards in [false, true] {
+      move = Move { name, times, is_backwards }
+      effect = known.effect_of(move)
+      if choices.all(choice => choice.effect != effect) { choices.push(Choice { move, effect }) }
+    }
+
+    times += 1
+  }
+
+  prove every move: Move {
+    if move.name == name { covers(choices, known, move) }
+  } by {
+    counts_wrap_around(known, move, times, choices)
+  }
+
+  choices
+}
+
+// If doing a move `period` times changes nothing, the lower counts are all that it has.
+proof fn counts_wrap_around(known: Book, move: Move, period: Times, choices: [Choice]) {
+  require effect_in(known, Move { name: move.name, times: period }) == dressed()
+  require every lower: Move {
+    if lower.name == move.name and lower.times < period { covers(choices, known, lower) }
+  }
+
+  decreases move.times
+  claim covers(choices, known, move)
+
+  forwards = known.wriggles_named(move.name)
+  once = if move.is_backwards { retraced(forwards) } else { forwards }
+  prove known.spelled_out([Move { name: move.name, times: period }])
+    == repetitions(forwards, period)
+  trick.repeated_retracing_undoes(dressed(), forwards, period)
+  if move.times > period {
+    shorter = Move { ..move, times: move.times - period }
+    counts_wrap_around(known, shorter, period, choices)
+    trick.repetitions_add_up(once, period, shorter.times)
+    trick.performed_in_two_parts(
+      dressed(),
+      repetitions(once, period),
+      repetitions(once, shorter.times),
+    )
+  }
+}
+
+pub proof fn one_more_move(known: Book, start: Arrangement, moves: [Move], move: Move) {
+  claim performed(start, known.spelled_out(moves + [move]))
+    == performed(start, known.spelled_out(moves))
+      .then(performed(dressed(), known.spelled_out([move])))
+
+  trick.performed_in_two_parts(start, known.spelled_out(moves), known.spelled_out([move]))
+  trick.performed_as_one(performed(start, known.spelled_out(moves)), known.spelled_out([move]))
+}
