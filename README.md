@@ -28,6 +28,7 @@ Leave out `--seed` for a random puzzle. With seed 7, you could type these lines 
 | `tuck` | Does your trick, as one move |
 | `teach 2` | Shows the shortest trick that fixes sleeve 2 and keeps those that are done. A bare `teach` picks the easiest sleeve |
 | `do` | Does the trick that was just taught |
+| `aim tuck 5` | Shows how `tuck` can fix sleeve 5 and keep those that are done: the fewest wriggles to set it up, one move of `tuck`, and the set-up put back. Leave out the sleeve for the easiest, or the name to choose among all your tricks. `do` then does all three parts |
 | `help` | Explains the rules, and `look`, `forget`, `restart`, `muddle` and `quit` |
 
 ## What's proved

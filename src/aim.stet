@@ -2,7 +2,8 @@
 import ./arrangement { Sleeve, all_sleeves }
 import ./choice { choices_for }
 import ./game { Game }
-import ./notation { Move }
+import ./lesson { Lesson }
+import ./notation { Move, written }
 import ./set_ups { SetUps, count_sum }
 import ./target { Target }
 
@@ -15,6 +16,18 @@ pub fn Aim.moves(self) -> List<Move> { @set_up + [@trick] + @put_back() }
 
 fn Aim.put_back(self) -> List<Move> {
   @set_up.reversed().map(move => Move { ..move, is_backwards: not move.is_backwards })
+}
+
+pub fn Aim.explained(self, game: Game) -> List<Text> {
+  trick_line = "  trick:    {@trick.written()}"
+  parts: List<Text> = if @set_up.is_empty() {
+    [trick_line]
+  } else {
+    ["  set up:   {written(@set_up)}", trick_line, "  put back: {written(@put_back())}"]
+  }
+
+  whole = Lesson { sleeve: @sleeve, kept: game.position.effect.done_sleeves(), moves: @moves() }
+  whole.explained_with(parts, game)
 }
 
 // Returns none if no set-up works. Of equally short ones, `min_by` keeps the first, which here is

@@ -1,5 +1,4 @@
 import ./arrangement { Arrangement, dressed }
-import ./lesson
 
 fn game_after(sequence: Str) -> Game {
   var game = Game.new(7)

@@ -1,20 +1,22 @@
 // What a typed line asks for.
+import ./aim { Request }
 import ./arrangement { Sleeve }
 import ./notation { Move }
 
 // The words that begin a command, with their lines of the help.
-pub table Verb | usage: Str          | purpose: Str {
-  try          | "try MOVES"         | "hear what some moves would do, without doing them"
-  do           | "do"                | "do the latest moves: those last tried, taught or done"
-  name         | "name NAME = MOVES" | "make a trick. \"name NAME\" names the latest moves"
-  forget       | "forget NAME"       | "forget a trick"
-  teach        | "teach [SLEEVE]"    | "learn to fix a sleeve and keep those that are done"
-  look         | "look"              | "see the octopus and all that it knows"
-  undo         | "undo"              | "take back the last line of moves"
-  restart      | "restart"           | "go back to the start of this muddle"
-  muddle       | "muddle"            | "get a new muddle, with the same wriggles and tricks"
-  help         | "help"              | "show this"
-  quit         | "quit"              | "leave"
+pub table Verb | usage: Str            | purpose: Str {
+  try          | "try MOVES"           | "hear what some moves would do, without doing them"
+  do           | "do"                  | "do the latest moves: those last tried, taught or done"
+  name         | "name NAME = MOVES"   | "make a trick. \"name NAME\" names the latest moves"
+  forget       | "forget NAME"         | "forget a trick"
+  teach        | "teach [SLEEVE]"      | "learn to fix a sleeve and keep those that are done"
+  aim          | "aim [NAME] [SLEEVE]" | "learn to fix a sleeve by setting up a trick"
+  look         | "look"                | "see the octopus and all that it knows"
+  undo         | "undo"                | "take back the last line of moves"
+  restart      | "restart"             | "go back to the start of this muddle"
+  muddle       | "muddle"              | "get a new muddle, with the same wriggles and tricks"
+  help         | "help"                | "show this"
+  quit         | "quit"                | "leave"
 }
 
 pub type Command =
@@ -25,6 +27,7 @@ pub type Command =
   | define_latest(name: Text)
   | forget(name: Text)
   | teach(Sleeve?)
+  | aim(Request)
   | look
   | undo
   | restart
@@ -51,7 +54,13 @@ pub fn parse(typed: Str) -> Command? {
     (:name, [name, "=", _, ..]) => :define(trick_name(name), moves_in(words[3..]))
     (:forget, [name]) => :forget(trick_name(name))
     (:teach, []) => :teach(none)
-    (:teach, [number]) => :teach(sleeve_numbered(number) else fail BadSleeve {})
+    (:teach, [number]) => :teach(sleeve_numbered(number))
+    (:aim, []) => :aim(Request {})
+    (:aim, [number]) if number[0].is_digit() => :aim(Request { sleeve: sleeve_numbered(number) })
+    (:aim, [name]) if notation.is_name(name) => :aim(Request { name })
+    (:aim, [name, number]) if notation.is_name(name) => {
+      :aim(Request { name, sleeve: sleeve_numbered(number) })
+    }
     (:look, []) => :look
     (:undo, []) => :undo
     (:restart, []) => :restart
@@ -64,7 +73,10 @@ pub fn parse(typed: Str) -> Command? {
 
 fn moves_in(words: [Str]) -> List<Move> { notation.parse(words.join(" ")) }
 
-fn sleeve_numbered(word: Str) -> Sleeve? { Sleeve.of(try word.parse_digits(10) - 1) }
+fn sleeve_numbered(word: Str) -> Sleeve {
+  number = word.parse_digits(10) else fail BadSleeve {}
+  Sleeve.of(number - 1) else fail BadSleeve {}
+}
 
 // A trick that was named after a verb couldn't begin a line.
 fn trick_name(word: Str) -> Text {

@@ -25,3 +25,16 @@ test "a lesson is for a sleeve from 1 to 8, or for any" {
   expect parse("teach 1") == Command.teach(0) and parse("teach 8") == Command.teach(7)
   expect parse("teach {each("0", "9", "-1", "me", "99999999999999999999")}") fails BadSleeve {}
 }
+
+test "an aim has a name, a sleeve, both or neither" {
+  expect parse("aim") == Command.aim(Request {})
+  expect parse("aim 8") == Command.aim(Request { sleeve: 7 })
+  expect parse("aim my-tuck") == Command.aim(Request { name: "my-tuck" })
+  expect parse("AIM Tuck 1") == Command.aim(Request { name: "tuck", sleeve: 0 })
+}
+
+test "an aim's shape is judged before its sleeve" {
+  words = each("jig2", "jig'", "-1", "é", "4 jig", "jig2 9", "jig 9 9")
+  expect parse("aim {words}") fails BadUsage { verb: :aim }
+  expect parse("aim {each("0", "9", "4th", "jig jig", "jig -1", "undo 9")}") fails BadSleeve {}
+}

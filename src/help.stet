@@ -26,6 +26,7 @@ pub fn lines(known: Book) -> List<Text> {
     Where tricks come from:
       If wriggles A and B share just one sleeve, "A B A' B'" moves only three arms.
       "A T A'" does trick T, but to the arms that A brings into its reach.
+      Type "aim T" to find an A that fixes a sleeve.
       Repeat something until its arms are back, and its cuffs may not be.
     """
   commands = Verb.all.map(verb => entry(verb.usage, verb.purpose))
@@ -34,4 +35,4 @@ pub fn lines(known: Book) -> List<Text> {
 
 fn lines_of(text: Str) -> List<Text> { text.lines().map(line => Text(line)) }
 
-fn entry(usage: Str, purpose: Str) -> Text { "  {usage.pad_end(19)}{purpose}" }
+fn entry(usage: Str, purpose: Str) -> Text { "  {usage.pad_end(21)}{purpose}" }

@@ -80,6 +80,11 @@ pub fn easiest(game: Game) -> Lesson? {
 
 // Gives the trick and its promise, and shows how the arms that matter get home.
 pub fn Lesson.explained(self, game: Game) -> List<Text> {
+  @explained_with(["  {notation.written(@moves)}"], game)
+}
+
+// The same, for a caller that lays out the moves itself.
+pub fn Lesson.explained_with(self, move_lines: [Text], game: Game) -> List<Text> {
   position = game.position.effect
   var effect = dressed()
   var stops: List<(Text, Arrangement)> = [("now", position)]
@@ -89,12 +94,10 @@ pub fn Lesson.explained(self, game: Game) -> List<Text> {
   }
 
   keeping = if @kept.is_empty() { "" } else { " and keep {summary.listed("sleeve", @kept)}" }
-  heading: List<Text> = [
-    "To fix sleeve {summary.label(@sleeve)}{keeping}:",
-    "  {notation.written(@moves)}",
-    "It {summary.in_brief(effect)}.",
-    "Watch where it takes the arms that matter:",
-  ]
+  promise: List<Text> = ["To fix sleeve {summary.label(@sleeve)}{keeping}:"]
+  heading = promise
+    + move_lines
+    + ["It {summary.in_brief(effect)}.", "Watch where it takes the arms that matter:"]
 
   heading + picture.journey(stops, @kept + [@sleeve])
 }

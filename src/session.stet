@@ -1,5 +1,6 @@
 // The conversation with the player: a line comes in, and lines go out.
 import printf
+import ./aim { Request }
 import ./arrangement { Sleeve, all_sleeves, dressed }
 import ./book { BookError, NamedTrick }
 import ./command { BadName, BadSleeve, BadUsage, Command }
@@ -20,7 +21,9 @@ pub type Session {
   claim if @latest is some(moves) { @game.known.knows_all(moves) }
 
 // Why a command has nothing to work on.
-type Refusal = no_latest | nothing_to_undo | already_done(Sleeve) | all_done
+type Refusal = no_latest | nothing_to_undo | already_done(Sleeve) | all_done | no_tricks | no_set_up
+
+const lesson_hint = "Type \"do\" to do it, or \"name NAME\" to keep it as a trick."
 
 spec fn Session.accepts(self, asked: Command) -> Bool {
   match asked {
@@ -31,6 +34,7 @@ spec fn Session.accepts(self, asked: Command) -> Bool {
     :forget(name) => @game.known.can_forget(name)
     :teach(some(sleeve)) => not @game.position.effect.is_done(sleeve)
     :teach(none) => not @game.is_won()
+    :aim(request) => aim.best(@game, request) is not none
     :undo => not @game.turns.is_empty()
     :look | :restart | :muddle | :help | :quit => true
   }
@@ -48,6 +52,7 @@ spec fn Session.has_obeyed(self, earlier: Session, asked: Command) -> Bool {
     :define_latest(name) => earlier.latest is some(moves) and @has_named(earlier, name, moves)
     :forget(name) => @has_forgotten(earlier, name)
     :teach(wanted) => identical(@game, game) and @has_lesson_ready(wanted)
+    :aim(_) => identical(@game, game)
     :undo => @game.has_undone(game) and keeps_latest
     :restart => @game.has_restarted(game) and keeps_latest
     :muddle => @game.has_new_muddle(game) and keeps_latest
@@ -143,6 +148,7 @@ fn Session.obey(edit self, asked: Command) -> List<Text> {
     :define_latest(name) => @define(name, @latest else fail Refusal.no_latest)
     :forget(name) => @forget(name)
     :teach(sleeve) => @teach(sleeve)
+    :aim(request) => @aim(request)
     :look => @look()
     :undo => {
       moves = @game.undo() else fail Refusal.nothing_to_undo
@@ -225,7 +231,20 @@ fn Session.teach(edit self, wanted: Sleeve?) -> List<Text> {
   }
 
   @latest = taught.moves
-  taught.explained(@game) + ["Type \"do\" to do it, or \"name NAME\" to keep it as a trick."]
+  taught.explained(@game) + [lesson_hint]
+}
+
+fn Session.aim(edit self, asked: Request) -> List<Text> {
+  if asked.name is some(name) and not @game.known.knows(name) { fail BookError.unknown(name) }
+  if asked.sleeve is some(sleeve) and @game.position.effect.is_done(sleeve) {
+    fail Refusal.already_done(sleeve)
+  }
+
+  if @game.is_won() { fail Refusal.all_done }
+  if asked.name is none and @game.known.tricks.is_empty() { fail Refusal.no_tricks }
+  aimed = aim.best(@game, asked) else fail Refusal.no_set_up
+  @latest = aimed.moves()
+  aimed.explained(@game) + [lesson_hint]
 }
 
 fn Session.look(self) -> List<Text> {
@@ -272,5 +291,7 @@ fn refusal_message(refusal: Refusal) -> Text {
     :nothing_to_undo => "There's nothing to undo."
     :already_done(sleeve) => "Sleeve {summary.label(sleeve)} is already done."
     :all_done => "Every sleeve is done. Type \"muddle\" for more."
+    :no_tricks => "There are no tricks to aim yet. Name one first."
+    :no_set_up => "No set-up can do that from here. Try another trick, or \"teach\"."
   }
 }

@@ -59,6 +59,9 @@ test "each kind of mistake has its reason, and leaves the game and the latest mo
     ("forget tuck", `"tuck" is part of "fold", so forget that first.`),
     ("teach 7", "Sleeve 7 is already done."),
     ("teach 9", "The sleeves are numbered from 1 to 8."),
+    ("aim tuck'", `Write that as "aim [NAME] [SLEEVE]".`),
+    ("aim undo", `The octopus doesn't know "undo". Type "look" or "help".`),
+    ("aim tuck 7", "Sleeve 7 is already done."),
     ("quit now", `Write that as "quit".`),
   )
   expect session.reply(line) == reason and not session.is_over
@@ -137,4 +140,16 @@ test "the help fits a terminal, and names every command" {
   help_lines = session.respond("help")
   expect help_lines.all(line => line.size <= 80)
   expect command.Verb.all.all(verb => help_lines.any(line => line.starts_with("  {verb.name} ")))
+}
+
+test "the help's columns line up, and its tip points to aim" {
+  var session = Session.new(7)
+  help_lines = session.respond("help")
+  for verb in command.Verb.all {
+    expect help_lines.has("  {verb.usage.pad_end(19)}  {verb.purpose}") and verb.usage.size <= 19
+  }
+
+  expect help_lines.has("  flop2                twice")
+  tip = help_lines.find_where(line => line.contains("A T A'")) else panic("no such tip")
+  expect help_lines[tip + 1].contains(`"aim T"`)
 }
