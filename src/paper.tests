@@ -191,6 +191,41 @@ fn Paper.read_lesson(edit self, wanted: SleeveNumber?, lesson: [Text]) {
   @latest = sequence
 }
 
+// An aimed lesson is read as any other, once its parts are checked and joined. The paper takes
+// "no set-up" on trust, and checks only that it changed nothing.
+fn Paper.read_aim(edit self, name: Text?, wanted: SleeveNumber?, reply: [Text]) {
+  if name is some(given) and not @steps_of.has(given) {
+    return expect_refused(reply, "doesn't know")
+  }
+
+  is_done = if wanted is some(sleeve) { done(@row).has(sleeve) } else { @row == properly_dressed }
+  if is_done { return @read_lesson(wanted, reply) }
+  if name is none and @tricks.is_empty() { return expect_refused(reply, "no tricks") }
+  if reply.size == 1 { return expect_refused(reply, "No set-up") }
+
+  has_set_up = reply[1].starts_with("  set up:")
+  trick = part(reply[if has_set_up { 2 } else { 1 }], "trick:")
+  expect trick.words().count() == 1
+  expect if name is some(given) { name_in(trick) == given } else { @tricks.has(name_in(trick)) }
+  if not has_set_up {
+    return @read_lesson(wanted, [reply[0], Text(trick)] + reply[2..])
+  }
+
+  set_up = part(reply[1], "set up:")
+  put_back = part(reply[3], "put back:")
+  expect set_up.words().all(word => not @tricks.has(name_in(word)))
+  expect put_back == set_up.words().map(word => flipped(word)).reversed().join(" ")
+  @read_lesson(wanted, [reply[0], "{set_up} {trick} {put_back}"] + reply[4..])
+}
+
+fn part(line: Str, title: Str) -> Str {
+  line.strip_prefix("  {title.pad_end(10)}") else panic("a part is missing")
+}
+
+fn flipped(word: Str) -> Text {
+  if word.ends_with("'") { word.trim_suffix("'") } else { "{word}'" }
+}
+
 // Under the sleeves' numbers, there's a line for now and one for each move.
 fn Paper.check_table(self, sequence: Str, arms: [Int], lines: [Text]) {
   words = sequence.words().list()
@@ -231,6 +266,8 @@ type Action =
   | forget_wriggle
   | teach(SleeveNumber?)
   | take_lesson(SleeveNumber)
+  | aim(TrickName?, SleeveNumber?)
+  | aim_known(name: u8, SleeveNumber?)
   | misspell([Pick; 2])
   | undo
   | restart
@@ -244,6 +281,11 @@ fn Paper.write(self, picks: [Pick]) -> Text {
   })
 
   words.join(" ")
+}
+
+fn Paper.aim(edit self, edit session: Session, name: Text?, wanted: SleeveNumber?) {
+  number = if wanted is some(sleeve) { "{sleeve}" } else { "" }
+  @read_aim(name, wanted, session.respond("aim {name else ""} {number}"))
 }
 
 fn Paper.act(edit self, edit session: Session, action: Action) {
@@ -279,6 +321,10 @@ fn Paper.act(edit self, edit session: Session, action: Action) {
     :take_lesson(sleeve) => {
       @act(edit session, :teach(sleeve))
       @act(edit session, :play_latest)
+    }
+    :aim(trick, sleeve) => @aim(edit session, trick.map(chosen => Text(chosen.name)), sleeve)
+    :aim_known(name, sleeve) => {
+      @aim(edit session, @steps_of.keys()[Int(name) % @steps_of.size], sleeve)
     }
     :misspell(picks) => expect_refused(session.respond("{@write(picks)} hop"), "doesn't know")
     :undo => {
@@ -351,5 +397,23 @@ test "a lesson is kept as a trick, built on, forgotten and replaced" {
     :define(:tuck, [wriggle, wriggle]),
     :play_latest,
     :undo,
+  ])
+}
+
+test "tricks are aimed, done, kept and aimed again" {
+  check_game(each(7, 12, 1833), [
+    :aim(none, none),
+    :aim(:tuck, none),
+    :aim_known(0, 5),
+    :define_latest(:tuck),
+    :play_latest,
+    :aim(:tuck, 5),
+    :aim(:tuck, 1),
+    :define_latest(:fold),
+    :play_latest,
+    :aim(none, none),
+    :play_latest,
+    :undo,
+    :forget(:tuck),
   ])
 }
