@@ -1,6 +1,6 @@
 // Aims a trick at a sleeve: some wriggles set it up, and are put back after it.
 import ./arrangement { Sleeve, all_sleeves }
-import ./choice { choices_for }
+import ./choice { Choice, choices_for }
 import ./game { Game }
 import ./lesson { Lesson }
 import ./notation { Move, written }
@@ -30,32 +30,41 @@ pub fn Aim.explained(self, game: Game) -> List<Text> {
   whole.explained_with(parts, game)
 }
 
+// A trick that may be aimed, and all that one move of it can do.
+data Candidate { name: Text, choices: List<Choice> }
+
 // Returns none if no set-up works. Of equally short ones, `min_by` keeps the first, which here is
 // for the lowest sleeve, and in `for_sleeve` is for the oldest trick.
 pub fn best(game: Game, asked: Request) -> Aim? {
   names: List<Text> = if asked.name is some(name) { [name] } else { game.known.tricks.keys() }
+  tricks = names.map(name => Candidate { name, choices: choices_for(game.known, name) })
   sleeves = all_sleeves.filter(sleeve => {
     not game.position.effect.is_done(sleeve) and (asked.sleeve is none or asked.sleeve == sleeve)
   })
 
-  aims = sleeves.filter_map(sleeve => for_sleeve(game, names, sleeve))
+  aims = sleeves.filter_map(sleeve => for_sleeve(game, tricks, sleeve))
   aims.min_by(aim => aim.set_up.size)
 }
 
-fn for_sleeve(game: Game, names: [Text], sleeve: Sleeve) -> Aim? {
+fn for_sleeve(game: Game, tricks: [Candidate], sleeve: Sleeve) -> Aim? {
   reachable = set_ups.simplest(game.known, Target.of(game.position.effect, sleeve))
-  aims = names.filter_map(name => for_trick(game, name, sleeve, reachable))
+  aims = tricks.filter_map(trick => for_trick(trick, sleeve, reachable))
   aims.min_by(aim => aim.set_up.size)
 }
 
-fn for_trick(game: Game, name: Str, sleeve: Sleeve, reachable: SetUps) -> Aim? {
-  choices = choices_for(game.known, name)
-  var hits = List<Aim>()
+fn for_trick(trick: Candidate, sleeve: Sleeve, reachable: SetUps) -> Aim? {
+  var simplest: Aim? = none
   for target, set_up in reachable {
-    for choice in choices {
-      if target.is_hit_by(choice.effect) { hits.push(Aim { sleeve, set_up, trick: choice.move }) }
+    if simplest is some(found) and found.set_up.size < set_up.size { continue }
+    for choice in trick.choices {
+      if not target.is_hit_by(choice.effect) { continue }
+      hit = Aim { sleeve, set_up, trick: choice.move }
+      if simplest is some(found) and found.cost() <= hit.cost() { continue }
+      simplest = hit
     }
   }
 
-  hits.min_by(aim => (aim.set_up.size, count_sum(aim.set_up) + aim.trick.times))
+  simplest
 }
+
+fn Aim.cost(self) -> (Int, Int) { (@set_up.size, count_sum(@set_up) + @trick.times) }

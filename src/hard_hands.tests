@@ -1,7 +1,9 @@
 // Keeps watch on the work that lessons take. test/hard_hands.sh does the same for their memory.
 import random
 import tasks
+import ./aim { Request }
 import ./arrangement { all_sleeves }
+import ./choice { choices_for }
 import ./game { Game }
 import ./lesson
 import ./notation { Move }
@@ -94,4 +96,39 @@ test "no hand, tricks or order of sleeves make a lesson slow or large" (
   }
 
   expect game.is_won()
+}
+
+const aim_limits = tasks.Limits { cpu: :total(200ms), memory: 8 << 20 }
+
+fn can_aim_within_budget(game: Game) -> Bool {
+  tasks.isolated(limits: aim_limits, () => aim.best(game, Request {})) is not none
+}
+
+test "a hundred of the costliest tricks are aimed or refused within a budget" {
+  var game = Game.new(7), name = "trick", answers = List<Bool>()
+  for _ in 0..100 {
+    name += "x"
+    game.define(name, notation.parse("waggle zip"))
+  }
+
+  // No trick has more different moves, since none takes over 30 repeats to come round.
+  expect choices_for(game.known, name).size == 29
+  while lesson.easiest(game) is some(taught) {
+    answers.push(can_aim_within_budget(game))
+    game.play(taught.moves)
+  }
+
+  expect answers.has(true) and answers.has(false)
+}
+
+test "no hand or tricks make an aim slow or large" (seed: Int, tricks_seed: Int) {
+  set_time_limit(120s)
+  var game = Game.new(seed)
+  name_tricks(edit game, tricks_seed)
+  for sleeve in all_sleeves {
+    _ = can_aim_within_budget(game)
+    game.play(lesson.for_sleeve(game, sleeve).moves)
+  }
+
+  expect not can_aim_within_budget(game)
 }

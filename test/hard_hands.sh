@@ -38,3 +38,13 @@ expect_taught 8181 32 2 < lessons  # This takes about 11 MB and 0.05 s.
 } > lines
 expect_taught 1833 32 30 < lines  # This takes about 7 MB and 2 s.
 [ "$(grep -c 'has learned a trick' out)" = 1002 ]
+
+# A hundred tricks that each have the most different moves are aimed at every stage of a game. Each
+# reply may take a second, and here they all share one.
+{
+  seq 100 | awk '{ print "name t" $1 " = waggle zip" }' | tr '0-9' 'a-j'
+  for _ in 1 2 3 4 5 6 7 8; do printf 'aim\nteach\ndo\n'; done
+} > lines
+expect_taught 7 32 1 < lines  # This takes about 2 MB and 0.1 s.
+grep -qF '  set up:' out
+grep -qF 'No set-up can do that' out
