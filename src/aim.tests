@@ -1,4 +1,4 @@
-import ./arrangement { Arrangement, dressed }
+import ./arrangement { Arrangement, all_sleeves }
 
 fn game_after(sequence: Str) -> Game {
   var game = Game.new(7)

@@ -132,3 +132,7 @@ pub proof fn only_backwards_undoes(a: Arrangement, b: Arrangement) {
   require a.then(b) == dressed()
   claim b == a.backwards()
 }
+
+pub proof fn backwards_reverses_the_order(a: Arrangement, b: Arrangement) {
+  claim a.then(b).backwards() == b.backwards().then(a.backwards())
+}

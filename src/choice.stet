@@ -10,8 +10,22 @@ pub spec fn effect_in(known: Book, move: Move) -> Arrangement {
   performed(dressed(), known.spelled_out([move]))
 }
 
+pub spec fn combined_effect(known: Book, moves: [Move]) -> Arrangement {
+  performed(dressed(), known.spelled_out(moves))
+}
+
+// It's only written backwards if that does something else.
+pub spec fn prefers_forwards(known: Book, move: Move) -> Bool {
+  not move.is_backwards
+    or effect_in(known, move) != effect_in(known, Move { ..move, is_backwards: false })
+}
+
 pub spec fn Choice.is_in(self, known: Book) -> Bool {
   known.knows(@move.name) and @effect == effect_in(known, @move)
+}
+
+spec fn Choice.is_for(self, known: Book, name: Str) -> Bool {
+  @move.name == name and @is_in(known) and prefers_forwards(known, @move)
 }
 
 // The move changes nothing, or else some choice does the same with a count that's no higher.
@@ -21,25 +35,25 @@ pub spec fn covers(choices: [Choice], known: Book, move: Move) -> Bool {
   }
 }
 
+pub spec fn are_choices_for(choices: [Choice], known: Book, name: Str) -> Bool {
+  (every choice in choices { choice.is_for(known, name) }) and every move: Move {
+    if move.name == name { covers(choices, known, move) }
+  }
+}
+
 // Each different thing that one move of a wriggle or trick can do, written in its simplest way.
 pub fn choices_for(known: Book, name: Str) -> List<Choice> {
-  claim every choice in result { choice.move.name == name and choice.is_in(known) }
-  claim every move: Move {
-    if move.name == name { covers(result, known, move) }
-  }
+  claim are_choices_for(result, known, name)
 
   var choices = List<Choice>(), times = 1
   while known.effect_of(Move { name, times }) != dressed() {
+    invariant every choice in choices { choice.is_for(known, name) and choice.move.times < times }
     invariant every move: Move {
       if move.name == name and move.times < times { covers(choices, known, move) }
     }
 
-    for is_backwards in [false, true] {
-      move = Move { name, times, is_backwards }
-      effect = known.effect_of(move)
-      if choices.all(choice => choice.effect != effect) { choices.push(Choice { move, effect }) }
-    }
-
+    add_if_new(edit choices, known, Move { name, times })
+    add_if_new(edit choices, known, Move { name, times, is_backwards: true })
     times += 1
   }
 
@@ -50,6 +64,24 @@ pub fn choices_for(known: Book, name: Str) -> List<Choice> {
   }
 
   choices
+}
+
+fn add_if_new(edit choices: List<Choice>, known: Book, move: Move) {
+  proved require every choice in choices { choice.move.times <= move.times }
+  claim covers(choices, known, move)
+  claim every other: Move {
+    if covers(old choices, known, other) { covers(choices, known, other) }
+  }
+
+  claim every choice in choices {
+    (old choices).has(choice)
+      or choice.move == move
+        and choice.is_in(known)
+        and every earlier in old choices { earlier.effect != choice.effect }
+  }
+
+  effect = known.effect_of(move)
+  if choices.all(choice => choice.effect != effect) { choices.push(Choice { move, effect }) }
 }
 
 // If doing a move `period` times changes nothing, the lower counts are all that it has.

@@ -1,6 +1,6 @@
 // The conversation with the player: a line comes in, and lines go out.
 import printf
-import ./aim { Request }
+import ./aim { Aim, Request }
 import ./arrangement { Sleeve, all_sleeves, dressed }
 import ./book { BookError, NamedTrick }
 import ./command { BadName, BadSleeve, BadUsage, Command }
@@ -34,7 +34,7 @@ spec fn Session.accepts(self, asked: Command) -> Bool {
     :forget(name) => @game.known.can_forget(name)
     :teach(some(sleeve)) => not @game.position.effect.is_done(sleeve)
     :teach(none) => not @game.is_won()
-    :aim(request) => aim.best(@game, request) is not none
+    :aim(request) => aim.is_possible(@game, request)
     :undo => not @game.turns.is_empty()
     :look | :restart | :muddle | :help | :quit => true
   }
@@ -52,7 +52,7 @@ spec fn Session.has_obeyed(self, earlier: Session, asked: Command) -> Bool {
     :define_latest(name) => earlier.latest is some(moves) and @has_named(earlier, name, moves)
     :forget(name) => @has_forgotten(earlier, name)
     :teach(wanted) => identical(@game, game) and @has_lesson_ready(wanted)
-    :aim(_) => identical(@game, game)
+    :aim(request) => identical(@game, game) and @has_aim_ready(request)
     :undo => @game.has_undone(game) and keeps_latest
     :restart => @game.has_restarted(game) and keeps_latest
     :muddle => @game.has_new_muddle(game) and keeps_latest
@@ -82,6 +82,12 @@ spec fn Session.has_lesson_ready(self, wanted: Sleeve?) -> Bool {
   }
 }
 
+// The latest moves are the three parts of the best aim.
+spec fn Session.has_aim_ready(self, asked: Request) -> Bool {
+  @latest is some(moves)
+    and any aimed: Aim { aimed.is_best(@game, asked) and moves == aimed.sequence() }
+}
+
 // From the player's side: "teach" and then "do" spoils nothing, and fixes what was asked for.
 pub proof fn do_keeps_the_promise(asked: Session, wanted: Sleeve?, taught: Session, done: Session) {
   require taught.has_obeyed(asked, :teach(wanted))
@@ -96,6 +102,22 @@ pub proof fn do_keeps_the_promise(asked: Session, wanted: Sleeve?, taught: Sessi
 
   claim any sleeve in all_sleeves { after.is_done(sleeve) and not before.is_done(sleeve) }
   claim if wanted is some(sleeve) { after.is_done(sleeve) }
+}
+
+// The same goes for "aim" and then "do", which leave the player's tricks alone too.
+pub proof fn do_hits_the_aim(asked: Session, request: Request, aimed: Session, done: Session) {
+  require aimed.has_obeyed(asked, :aim(request))
+  require done.has_obeyed(aimed, :play_latest)
+
+  spec before = asked.game.position.effect
+  spec after = done.game.position.effect
+  claim aimed.accepts(:play_latest) and identical(done.game.known, asked.game.known)
+  claim every sleeve in all_sleeves {
+    if before.is_done(sleeve) { after.is_done(sleeve) }
+  }
+
+  claim any sleeve in all_sleeves { after.is_done(sleeve) and not before.is_done(sleeve) }
+  claim if request.sleeve is some(sleeve) { after.is_done(sleeve) }
 }
 
 // This and `respond` can't use the clock or chance, so a seed and the lines typed decide the game.
@@ -235,6 +257,20 @@ fn Session.teach(edit self, wanted: Sleeve?) -> List<Text> {
 }
 
 fn Session.aim(edit self, asked: Request) -> List<Text> {
+  claim succeeds == aim.is_possible(old @game, asked)
+  claim if succeeds { @has_obeyed(old self, :aim(asked)) } else { identical(self, old self) }
+
+  // The aim that's shown is the best, and its moves are the ones that "do" will play.
+  claim if succeeds {
+    any Aim.explained(shown, shown_for) returned lines {
+      result.starts_with(lines)
+        and identical(shown_for, @game)
+        and shown.is_best(@game, asked)
+        and @latest is some(moves)
+        and moves == shown.sequence()
+    }
+  }
+
   if asked.name is some(name) and not @game.known.knows(name) { fail BookError.unknown(name) }
   if asked.sleeve is some(sleeve) and @game.position.effect.is_done(sleeve) {
     fail Refusal.already_done(sleeve)

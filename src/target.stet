@@ -3,7 +3,7 @@
 // A set-up moves the target, and the trick then has to hit it. The put back undoes all that the
 // set-up did to the done arms, so it doesn't matter which of them is where, or how it's twisted.
 // That leaves at most 2,240 targets for a sleeve, where there are ten million positions.
-import ./arrangement { Arrangement, Sleeve, all_sleeves, per_sleeve }
+import ./arrangement { Arrangement, Sleeve, all_sleeves, dressed, per_sleeve }
 
 // One arm has to go `from` a sleeve `to` another, or to the same one, and perhaps be turned.
 pub type Target { from: Sleeve, to: Sleeve, needs_turning: Bool, is_kept: [Bool; 8] }
@@ -37,4 +37,48 @@ pub fn Target.after(self, set_up: Arrangement) -> Target {
     needs_turning: @needs_turning != is_turned,
     is_kept: per_sleeve(sleeve => @is_kept[set_up.arm_in[sleeve]]),
   }
+}
+
+pub proof fn hit_fixes_and_keeps(before: Arrangement, sleeve: Sleeve, effect: Arrangement) {
+  spec after = before.then(effect)
+  claim Target.of(before, sleeve).is_hit_by(effect)
+    == (after.is_done(sleeve) and every kept in all_sleeves {
+      if before.is_done(kept) { after.is_done(kept) }
+    })
+}
+
+pub proof fn set_up_moves_the_target(target: Target, set_up: Arrangement, trick: Arrangement) {
+  claim target.after(set_up).is_hit_by(trick)
+    == target.is_hit_by(set_up.then(trick).then(set_up.backwards()))
+
+  whole = set_up.then(trick).then(set_up.backwards())
+  prove every sleeve in 0..8 {
+    whole.is_done(sleeve) == trick.is_done(set_up.sleeve_of[sleeve])
+  }
+
+  prove every sleeve in 0..8 {
+    target.is_kept[sleeve] == target.after(set_up).is_kept[set_up.sleeve_of[sleeve]]
+  }
+
+  moved = target.after(set_up)
+  prove (whole.sleeve_of[target.from] == target.to) == (trick.sleeve_of[moved.from] == moved.to)
+  prove if trick.sleeve_of[moved.from] == moved.to {
+    (whole.is_inside_out[target.to] == target.needs_turning)
+      == (trick.is_inside_out[moved.to] == moved.needs_turning)
+  }
+
+  prove every sleeve in 0..8 {
+    all_sleeves[set_up.sleeve_of[sleeve]] == set_up.sleeve_of[sleeve]
+  }
+
+  prove every sleeve in 0..8 { all_sleeves[set_up.arm_in[sleeve]] == set_up.arm_in[sleeve] }
+}
+
+pub proof fn moved_in_two_parts(target: Target, first: Arrangement, second: Arrangement) {
+  claim target.after(first).after(second) == target.after(first.then(second))
+}
+
+pub proof fn doing_nothing_misses(position: Arrangement, sleeve: Sleeve, set_up: Arrangement) {
+  require not position.is_done(sleeve)
+  claim not Target.of(position, sleeve).after(set_up).is_hit_by(dressed())
 }
