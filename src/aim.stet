@@ -89,7 +89,6 @@ pub fn Aim.moves(self) -> List<Move> {
 fn Aim.put_back(self) -> List<Move> {
   claim result == undoing(@set_up)
 
-  proof undoing_reverses(@set_up)
   @set_up.reversed().map(move => Move { ..move, is_backwards: not move.is_backwards })
 }
 
@@ -173,7 +172,6 @@ fn for_sleeve(game: Game, tricks: [Candidate], sleeve: Sleeve) -> Aim? {
       }
     }
 
-    prove names[at] == trick.name
     found = shorter(found, for_trick(game, trick, sleeve, reachable))
   }
 
@@ -186,6 +184,7 @@ fn shorter(take earlier: Aim?, take later: Aim?) -> Aim? {
   if later is some(second) and second.set_up.size < first.set_up.size { later } else { earlier }
 }
 
+// Tries each move of the trick on each target. Only the claims need the game.
 fn for_trick(game: Game, trick: Candidate, sleeve: Sleeve, reachable: SetUps) -> Aim? {
   proved require not game.position.effect.is_done(sleeve) and trick.is_in(game.known)
   proved require set_ups.are_simplest(
@@ -207,10 +206,6 @@ fn for_trick(game: Game, trick: Candidate, sleeve: Sleeve, reachable: SetUps) ->
 
   var simplest: Aim? = none
   for target, set_up in reachable {
-    invariant if simplest is some(aim) {
-      aim.is_for(game, sleeve) and aim.trick.name == trick.name and aim.prefers_forwards(game.known)
-    }
-
     invariant every tried, moves in reachable {
       _rest.has(tried) or matches_hits(simplest, tried, moves, trick.choices)
     }

@@ -1,16 +1,6 @@
 // Why a set-up, a trick and the put back fix a sleeve just when the trick hits the moved target.
 part of aim
 
-proof fn undoing_reverses(moves: [Move]) {
-  claim undoing(moves).size == moves.size
-  claim every at in 0..moves.size {
-    move = moves[moves.size - 1 - at]
-    undoing(moves)[at] == Move { ..move, is_backwards: not move.is_backwards }
-  }
-
-  if moves.size > 0 { undoing_reverses(moves[..moves.size - 1]) }
-}
-
 proof fn combined_in_two_parts(known: Book, first: [Move], second: [Move]) {
   claim combined_effect(known, first + second)
     == combined_effect(known, first).then(combined_effect(known, second))
@@ -50,7 +40,6 @@ proof fn put_back_undoes(known: Book, moves: [Move]) {
     earlier = moves[..moves.size - 1]
     put_back_undoes(known, earlier)
     flipping_undoes(known, last)
-    prove earlier + [last] == moves
     combined_in_two_parts(known, earlier, [last])
     combined_in_two_parts(
       known,
@@ -121,16 +110,11 @@ proof fn rival_is_matched(
   require every moved, set_up in reachable { matches_hits(found, moved, set_up, candidate.choices) }
   claim found is some(aim) and aim.is_as_simple_as(rival)
 
-  start = Target.of(game.position.effect, rival.sleeve)
   works_if_it_hits(rival, game)
   target.doing_nothing_misses(
     game.position.effect,
     rival.sleeve,
     combined_effect(game.known, rival.set_up),
   )
-  prove set_ups.has_match_for(reachable, game.known, start, rival.set_up)
   prove choice.covers(candidate.choices, game.known, rival.trick)
-  if reachable.get(rival.target(game)) is some(set_up) {
-    prove matches_hits(found, rival.target(game), set_up, candidate.choices)
-  }
 }

@@ -96,8 +96,6 @@ proof fn counts_wrap_around(known: Book, move: Move, period: Times, choices: [Ch
 
   forwards = known.wriggles_named(move.name)
   once = if move.is_backwards { retraced(forwards) } else { forwards }
-  prove known.spelled_out([Move { name: move.name, times: period }])
-    == repetitions(forwards, period)
   trick.repeated_retracing_undoes(dressed(), forwards, period)
   if move.times > period {
     shorter = Move { ..move, times: move.times - period }

@@ -34,7 +34,7 @@ spec fn are_sound(found: SetUps, known: Book, start: Target) -> Bool {
 }
 
 // Where the rival leads has been found, by a set-up that's at least as simple.
-pub spec fn has_match_for(found: SetUps, known: Book, start: Target, rival: [Move]) -> Bool {
+spec fn has_match_for(found: SetUps, known: Book, start: Target, rival: [Move]) -> Bool {
   found.get(start.after(combined_effect(known, rival))) is some(moves)
     and is_as_simple(moves, rival)
 }
@@ -51,6 +51,7 @@ pub fn count_sum(moves: [Move]) -> Int {
   moves.sum(move => move.times)
 }
 
+// The search is breadth first, and a target waits again whenever its set-up is improved.
 pub fn simplest(known: Book, start: Target) -> SetUps {
   claim are_simplest(result, known, start)
 

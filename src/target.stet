@@ -3,7 +3,7 @@
 // A set-up moves the target, and the trick then has to hit it. The put back undoes all that the
 // set-up did to the done arms, so it doesn't matter which of them is where, or how it's twisted.
 // That leaves at most 2,240 targets for a sleeve, where there are ten million positions.
-import ./arrangement { Arrangement, Sleeve, all_sleeves, dressed, per_sleeve }
+import ./arrangement { Arrangement, Sleeve, all_sleeves, dressed, per_sleeve, sleeve_count }
 
 // One arm has to go `from` a sleeve `to` another, or to the same one, and perhaps be turned.
 pub type Target { from: Sleeve, to: Sleeve, needs_turning: Bool, is_kept: [Bool; 8] }
@@ -51,15 +51,17 @@ pub proof fn set_up_moves_the_target(target: Target, set_up: Arrangement, trick:
   claim target.after(set_up).is_hit_by(trick)
     == target.is_hit_by(set_up.then(trick).then(set_up.backwards()))
 
+  // The three parts leave a sleeve alone just when the trick spares the one that its arm goes to.
   whole = set_up.then(trick).then(set_up.backwards())
-  prove every sleeve in 0..8 {
+  prove every sleeve in 0..sleeve_count {
     whole.is_done(sleeve) == trick.is_done(set_up.sleeve_of[sleeve])
   }
 
-  prove every sleeve in 0..8 {
+  prove every sleeve in 0..sleeve_count {
     target.is_kept[sleeve] == target.after(set_up).is_kept[set_up.sleeve_of[sleeve]]
   }
 
+  // They bring the arm home, the right way out, just when the trick does its part.
   moved = target.after(set_up)
   prove (whole.sleeve_of[target.from] == target.to) == (trick.sleeve_of[moved.from] == moved.to)
   prove if trick.sleeve_of[moved.from] == moved.to {
@@ -67,11 +69,13 @@ pub proof fn set_up_moves_the_target(target: Target, set_up: Arrangement, trick:
       == (trick.is_inside_out[moved.to] == moved.needs_turning)
   }
 
-  prove every sleeve in 0..8 {
+  prove every sleeve in 0..sleeve_count {
     all_sleeves[set_up.sleeve_of[sleeve]] == set_up.sleeve_of[sleeve]
   }
 
-  prove every sleeve in 0..8 { all_sleeves[set_up.arm_in[sleeve]] == set_up.arm_in[sleeve] }
+  prove every sleeve in 0..sleeve_count {
+    all_sleeves[set_up.arm_in[sleeve]] == set_up.arm_in[sleeve]
+  }
 }
 
 pub proof fn moved_in_two_parts(target: Target, first: Arrangement, second: Arrangement) {
