@@ -44,18 +44,24 @@ to the point where the answer is put into words. They're about replies that fini
   forgotten name is gone, and a trick always does what the moves that it was written with would do.
 - Every muddle has each arm in the wrong sleeve and two to six sleeves inside out, and is reached by
   the three or four dealt wriggles. Whatever you do next, they can still dress the octopus.
-- The search for a lesson never comes up empty. The lesson fixes its sleeve and restores every
+- The search that `teach` makes never comes up empty. Its lesson fixes its sleeve and restores every
   sleeve that was done when you asked, and no sequence that you could type does that in fewer moves.
   A bare `teach` picks the sleeve with the shortest lesson, and the lowest of those that tie.
-- Straight after a lesson is shown, `do` plays its moves, and keeps its promise. If `teach` was
-  refused, or the octopus has moved since, `do` still plays the latest moves, and promises nothing.
+- An aimed lesson is a set-up of dealt wriggles, one move of the trick that you asked for, and that
+  set-up put back. It fixes its sleeve, and restores every sleeve that was done when you asked.
+- No set-up that you could type is shorter, and `aim` is refused only if none of any length works.
+  Ties go to the lowest sleeve, then the trick that comes first in your list, and then the smallest
+  sum of counts. In the set-up and the trick, a move that's the same both ways goes forwards.
+- Straight after a lesson is shown, `do` plays its moves, and keeps its promise. If `teach` or `aim`
+  was refused, or the octopus has moved since, `do` still plays the latest moves, and promises
+  nothing.
 - `try` summarizes the true effect of its moves, and finds the rings that the arms really go around.
-  `try`, `teach`, `look` and `help` don't move the octopus.
+  `try`, `teach`, `aim`, `look` and `help` don't move the octopus, or change your tricks.
 - `undo` goes back to where the last line of moves was played from, and `restart` to the muddle that
   you were given. Both keep your tricks.
 - A line that's refused changes nothing. A command is carried out unless it uses an unknown name,
   gives a name that's taken, forgets a wriggle or a trick that another uses, or has nothing to work
-  on: no latest moves, nothing to undo, or a sleeve that's already done.
+  on: no latest moves, nothing to undo, a sleeve that's already done, or nothing that can be aimed.
 
 The compiler also checks that a game uses no clock or chance beyond its seed.
 
@@ -65,6 +71,7 @@ The compiler also checks that a game uses no clock or chance beyond its seed.
   and counts of moves are printed truthfully. That includes what a summary says about repeats, and
   about the sleeves that it would fix or spoil. Whole games are checked against a pencil-and-paper
   model that knows only what's on the screen.
+- Which reason a refused `aim` gives, and that tricks are listed from the oldest.
 - That a dealt wriggle is one ring of three to five arms, that the hand follows the other rules in
   NOTES.md, and that a seed deals the same puzzle from one release to the next.
 - That every reply finishes, without a crash. In particular, dealing scrambles at random until the
@@ -73,3 +80,5 @@ The compiler also checks that a game uses no clock or chance beyond its seed.
   in the first 100,000 seeds takes about 0.05 s and 11 MB. Each trick is more moves to try, so on
   the hardest hands that we know of, thirty take up to about 0.3 s, and a thousand about 2 s. Tests
   hold those hands, and random hands, tricks and orders of sleeves, to budgets of work and memory.
+- What aiming costs. With a hundred of the costliest tricks, a reply takes under 0.05 s, even if
+  it's a refusal. Tests hold that to a budget too.
