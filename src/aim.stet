@@ -11,7 +11,7 @@ import ./lesson { Lesson }
 import ./notation { Move, written }
 import ./set_ups { SetUps, count_sum, counts, is_set_up }
 import ./target { Target }
-import ./trick { performed, repetitions, retraced }
+import ./trick
 
 pub data Aim { sleeve: Sleeve, set_up: List<Move>, trick: Move }
 

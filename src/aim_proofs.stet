@@ -18,28 +18,13 @@ proof fn spelled_in_two_parts(known: Book, first: [Move], second: [Move]) {
   }
 }
 
-proof fn flipping_undoes(known: Book, move: Move) {
-  claim effect_in(known, Move { ..move, is_backwards: not move.is_backwards })
-    == effect_in(known, move).backwards()
-
-  once = known.wriggles_named(move.name)
-  there = repetitions(once, move.times)
-  back = repetitions(retraced(once), move.times)
-  prove known.spelled_out([Move { ..move, is_backwards: false }]) == there
-  prove known.spelled_out([Move { ..move, is_backwards: true }]) == back
-  trick.repeated_retracing_undoes(dressed(), once, move.times)
-  trick.performed_as_one(performed(dressed(), there), back)
-  arrangement.only_backwards_undoes(performed(dressed(), there), performed(dressed(), back))
-  arrangement.only_backwards_undoes(performed(dressed(), back), performed(dressed(), there))
-}
-
 proof fn put_back_undoes(known: Book, moves: [Move]) {
   claim combined_effect(known, undoing(moves)) == combined_effect(known, moves).backwards()
 
   if moves.last() is some(last) {
     earlier = moves[..moves.size - 1]
     put_back_undoes(known, earlier)
-    flipping_undoes(known, last)
+    choice.flipping_undoes(known, last)
     combined_in_two_parts(known, earlier, [last])
     combined_in_two_parts(
       known,

@@ -46,14 +46,18 @@ pub fn choices_for(known: Book, name: Str) -> List<Choice> {
   claim are_choices_for(result, known, name)
 
   var choices = List<Choice>(), times = 1
-  while known.effect_of(Move { name, times }) != dressed() {
+  loop {
     invariant every choice in choices { choice.is_for(known, name) and choice.move.times < times }
     invariant every move: Move {
       if move.name == name and move.times < times { covers(choices, known, move) }
     }
 
-    add_if_new(edit choices, known, Move { name, times })
-    add_if_new(edit choices, known, Move { name, times, is_backwards: true })
+    forwards = Move { name, times }
+    effect = known.effect_of(forwards)
+    if effect == dressed() { break }
+    add_if_new(edit choices, known, forwards, effect)
+    proof flipping_undoes(known, forwards)
+    add_if_new(edit choices, known, Move { ..forwards, is_backwards: true }, effect.backwards())
     times += 1
   }
 
@@ -66,7 +70,8 @@ pub fn choices_for(known: Book, name: Str) -> List<Choice> {
   choices
 }
 
-fn add_if_new(edit choices: List<Choice>, known: Book, move: Move) {
+fn add_if_new(edit choices: List<Choice>, known: Book, move: Move, effect: Arrangement) {
+  proved require known.knows(move.name) and effect == effect_in(known, move)
   proved require every choice in choices { choice.move.times <= move.times }
   claim covers(choices, known, move)
   claim every other: Move {
@@ -80,7 +85,6 @@ fn add_if_new(edit choices: List<Choice>, known: Book, move: Move) {
         and every earlier in old choices { earlier.effect != choice.effect }
   }
 
-  effect = known.effect_of(move)
   if choices.all(choice => choice.effect != effect) { choices.push(Choice { move, effect }) }
 }
 
@@ -116,4 +120,19 @@ pub proof fn one_more_move(known: Book, start: Arrangement, moves: [Move], move:
 
   trick.performed_in_two_parts(start, known.spelled_out(moves), known.spelled_out([move]))
   trick.performed_as_one(performed(start, known.spelled_out(moves)), known.spelled_out([move]))
+}
+
+pub proof fn flipping_undoes(known: Book, move: Move) {
+  claim effect_in(known, Move { ..move, is_backwards: not move.is_backwards })
+    == effect_in(known, move).backwards()
+
+  once = known.wriggles_named(move.name)
+  there = repetitions(once, move.times)
+  back = repetitions(retraced(once), move.times)
+  prove known.spelled_out([Move { ..move, is_backwards: false }]) == there
+  prove known.spelled_out([Move { ..move, is_backwards: true }]) == back
+  trick.repeated_retracing_undoes(dressed(), once, move.times)
+  trick.performed_as_one(performed(dressed(), there), back)
+  arrangement.only_backwards_undoes(performed(dressed(), there), performed(dressed(), back))
+  arrangement.only_backwards_undoes(performed(dressed(), back), performed(dressed(), there))
 }
