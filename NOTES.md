@@ -1,12 +1,17 @@
 # Notes
 
 ## Open questions
-None.
+- Should a typed muddle that the dealt wriggles can't reach be refused? The ticket doesn't list that
+  slip, but about a third of all hands reach only half of the muddles. Taking one would break rules
+  3 and 5, so it's refused, after the ticket's three slips, with
+  `The octopus's wriggles can't undo that muddle. Try swapping two of the arms.`
+- Does that ticket's "every reply should come within a second" cover `teach`? It's read as every
+  reply to `muddle`, since a shortest lesson can take longer with many hundreds of tricks.
 
 ## Rules that must always hold
 1. Every sleeve always holds exactly one arm.
 2. A trick that I name does precisely what its wriggles do, performed in order.
-3. Every muddle that I'm given can be reached, and so undone, by the wriggles that I was dealt.
+3. Every muddle, given or typed, can be reached, and so undone, by the wriggles that I was dealt.
 4. A muddle has every arm in the wrong sleeve, and some sleeves inside out.
 5. Whenever I ask `teach`, I'm taught a trick that fixes the sleeve and keeps all those that I've
    done.
@@ -17,6 +22,10 @@ None.
    and doing it straight away fixes its sleeve and keeps every sleeve that was done.
 10. No shorter set-up would do, and I'm told that no set-up can do it only when none can.
 11. Aiming never moves the octopus or changes my tricks, and a refused `aim` changes nothing at all.
+12. Once a typed muddle is taken, the octopus is exactly as I typed it, and `restart` goes back to
+    it.
+13. Typing a muddle never changes my wriggles or tricks, or the muddles that a bare `muddle` goes on
+    to give.
 
 ## Other rules that a player would notice
 - A sleeve is done when it holds its own arm and is the right way out.
@@ -26,7 +35,12 @@ None.
 - A wriggle sends three to five arms around one ring, and then turns one or two cuffs on that ring.
 - The dealt wriggles can bring any arm to any sleeve. No two have the same sleeves, some pair shares
   just one, and at least one turns a single cuff.
-- A muddle has two to six sleeves inside out. The seed also decides the muddles that `muddle` gives.
+- A muddle has two to six sleeves inside out. The seed also decides what a bare `muddle` gives.
+- A new muddle, given or typed, gets the same reply. It leaves nothing to undo, counts moves afresh
+  and keeps the latest moves.
+- `muddle ARMS` is refused for the first of these: not eight words that are each an arm, an arm
+  given twice, an arm in its own sleeve or not two to six inside out, and a muddle that the wriggles
+  can't reach. Its reply comes within a second, however many tricks there are.
 - A seed is any whole number that fits in 64 signed bits. A count is one from 1 up.
 - Each word of a sequence is one move, even a trick or `jig3`. That's how a win is counted, and how
   a lesson is shortest. Moves that were undone don't count.
