@@ -37,6 +37,21 @@ pub fn dressed() -> Arrangement {
   Arrangement { arm_in: all_sleeves, sleeve_of: all_sleeves, is_inside_out: [false; 8] }
 }
 
+// Returns none if an arm is in two sleeves, which leaves another in none.
+pub fn Arrangement.of(arm_in: [Arm; 8], is_inside_out: [Bool; 8]) -> Arrangement? {
+  claim (result is not none) == arm_in.all_distinct(arm => arm)
+  claim if result is some(made) {
+    made.arm_in == arm_in and made.is_inside_out == is_inside_out
+  }
+
+  if all_sleeves.any(sleeve => arm_in.find(arm_in[sleeve]) != sleeve) { return none }
+
+  // Eight different arms are all the arms that there are.
+  proof pigeonhole_in_range(arm_in, arm => arm, 0, sleeve_count)
+  sleeve_of = per_sleeve(arm => Sleeve(arm_in.find(arm) else panic("every arm is in a sleeve")))
+  Arrangement { arm_in, sleeve_of, is_inside_out }
+}
+
 // The effect that sends the arm in each sleeve of the ring to the next, and the last to the first,
 // and then turns the cuffs.
 pub fn cycle(ring: [Sleeve], cuffs: [Sleeve]) -> Arrangement {

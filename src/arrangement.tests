@@ -22,3 +22,15 @@ test "a sleeve is done only with its own arm, the right way out" {
 test "going backwards turns the cuffs first" {
   expect cycle([0, 3, 5], [3]).backwards() == cycle([5, 3, 0], [0])
 }
+
+test "an arrangement is made from the arm and the cuff of each sleeve" {
+  made = Arrangement.of([2, 0, 1, 3, 4, 5, 6, 7], per_sleeve(sleeve => sleeve == 1))
+  expect made == cycle([0, 1, 2], [1])
+}
+
+test "no arrangement has an arm in two sleeves" {
+  (sleeve, other) = (each(all_sleeves), each(all_sleeves))
+  var arms = all_sleeves
+  arms[sleeve] = other
+  expect (Arrangement.of(arms, [false; 8]) is none) == (sleeve != other)
+}
