@@ -1,0 +1,29 @@
+// Whether the dealt wriggles can get a dressed octopus into a position. Not every hand can.
+import ./arrangement { Arrangement, all_sleeves }
+import ./book { Wriggle, are_all_dealt }
+import ./search
+import ./trick { Trick }
+
+// Some of the wriggles, however many, forwards or backwards, have just that effect.
+pub spec fn can_reach(dealt: [Wriggle], position: Arrangement) -> Bool {
+  any way: Trick {
+    are_all_dealt(way.wriggles, dealt) and way.effect == position
+  }
+}
+
+pub fn way_to(dealt: [Wriggle], position: Arrangement) -> Trick? {
+  claim (result is not none) == can_reach(dealt, position)
+  claim if result is some(way) {
+    are_all_dealt(way.wriggles, dealt) and way.effect == position
+  }
+
+  // The search ends at a dressed octopus. Whatever gets there from the opposite of the position has
+  // the position as its effect.
+  start = position.backwards()
+  effects = dealt.map(wriggle => wriggle.effect) + dealt.map(wriggle => wriggle.effect.backwards())
+  route = try search.shortest_route(start, effects, all_sleeves)
+
+  var way = Trick.nothing()
+  for chosen in route { way = way.then(Trick.of_wriggle(effects[chosen])) }
+  way
+}
