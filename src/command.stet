@@ -1,6 +1,6 @@
 // What a typed line asks for.
 import ./aim { Request }
-import ./arrangement { Sleeve }
+import ./arrangement { Arm, Arrangement, Sleeve, per_sleeve, sleeve_count }
 import ./notation { Move }
 
 // The words that begin a command, with their lines of the help.
@@ -14,7 +14,7 @@ pub table Verb | usage: Str            | purpose: Str {
   look         | "look"                | "see the octopus and all that it knows"
   undo         | "undo"                | "take back the last line of moves"
   restart      | "restart"             | "go back to the start of this muddle"
-  muddle       | "muddle"              | "get a new muddle, with the same wriggles and tricks"
+  muddle       | "muddle [ARMS]"       | "get a new muddle, with the same wriggles and tricks"
   help         | "help"                | "show this"
   quit         | "quit"                | "leave"
 }
@@ -32,12 +32,15 @@ pub type Command =
   | undo
   | restart
   | muddle
+  | muddle_as(Arrangement)
   | help
   | quit
 
 pub data BadUsage { verb: Verb }
 pub data BadName { word: Text }
 pub data BadSleeve {}
+pub data BadArms {}
+pub data RepeatedArm {}
 
 // A line that doesn't begin with a verb is a sequence to play. A blank line asks for nothing.
 pub fn parse(typed: Str) -> Command? {
@@ -65,6 +68,7 @@ pub fn parse(typed: Str) -> Command? {
     (:undo, []) => :undo
     (:restart, []) => :restart
     (:muddle, []) => :muddle
+    (:muddle, _) => :muddle_as(arrangement_in(words[1..]))
     (:help, _) => :help
     (:quit, []) => :quit
     else => fail BadUsage { verb }
@@ -76,6 +80,19 @@ fn moves_in(words: [Str]) -> List<Move> { notation.parse(words.join(" ")) }
 fn sleeve_numbered(word: Str) -> Sleeve {
   number = word.parse_digits(10) else fail BadSleeve {}
   Sleeve.of(number - 1) else fail BadSleeve {}
+}
+
+fn arrangement_in(words: [Str]) -> Arrangement {
+  if words.size != sleeve_count { fail BadArms {} }
+  arms = words.map(word => arm_written(word))
+  is_inside_out = per_sleeve(sleeve => words[sleeve].has('#'))
+  Arrangement.of(per_sleeve(sleeve => arms[sleeve]), is_inside_out) else fail RepeatedArm {}
+}
+
+// An arm is one digit, with a mark on either side or both if its sleeve is inside out.
+fn arm_written(word: Str) -> Arm {
+  [digit] = word.trim_prefix("#").trim_suffix("#").bytes else fail BadArms {}
+  Arm.of(Int(digit) - '1') else fail BadArms {}
 }
 
 // A trick that was named after a verb couldn't begin a line.

@@ -38,3 +38,15 @@ test "an aim's shape is judged before its sleeve" {
   expect parse("aim {words}") fails BadUsage { verb: :aim }
   expect parse("aim {each("0", "9", "4th", "jig jig", "jig -1", "undo 9")}") fails BadSleeve {}
 }
+
+test "a muddle's arms are in the order of their sleeves, and a mark may be on either side" {
+  typed = arrangement.cycle([0, 1, 2], [1])
+  expect parse("muddle 3 {each("#1#", "#1", "1#")} 2 4 5 6 7 8") == Command.muddle_as(typed)
+  expect parse("muddle") == Command.muddle
+}
+
+test "an arm is one digit from 1 to 8, with at most one mark on each side" {
+  word =
+    each("0", "9", "01", "+1", "11", "#", "##", "###", "##1", "1##", "*1*", "1,", "=", "1=", "é")
+  expect parse("muddle 3 {word} 2 4 5 6 7 8") fails BadArms {}
+}

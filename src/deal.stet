@@ -87,6 +87,6 @@ pub fn muddle(known: Book, edit rng: Rng) -> Trick {
   }
 }
 
-fn is_proper_muddle(position: Arrangement) -> Bool {
+pub fn is_proper_muddle(position: Arrangement) -> Bool {
   position.swapped_sleeves().size == sleeve_count and 2 <= position.inside_out_sleeves().size <= 6
 }

@@ -4,10 +4,13 @@ import ./arrangement { Arrangement, dressed, sleeve_count }
 import ./book { Book, are_all_dealt }
 import ./deal
 import ./notation { Move }
+import ./reach
 import ./trick { Trick, performed, retraced }
 
 // One line of moves, and the position that it was played from.
 pub data Turn { moves: List<Move>, before: Trick }
+
+pub type MuddleError = not_all_wrong | out_of_reach
 
 pub type Game {
   pub readonly known: Book,
@@ -21,9 +24,9 @@ pub type Game {
 
   // The wriggles never change, and only asking for another muddle changes where a restart leads.
   claim every method { @known.dealt == old @known.dealt }
-  claim every method except [muddle_again] { identical(@start(), (old self).start()) }
+  claim every method except [muddle_again, muddle_as] { identical(@start(), (old self).start()) }
 
-// The muddle that the player was given.
+// The muddle that the player was given, or typed.
 pub spec fn Game.start(self) -> Trick { start_of(@turns, @position) }
 
 spec fn start_of(turns: [Turn], position: Trick) -> Trick {
@@ -58,6 +61,14 @@ pub spec fn Game.has_restarted(self, earlier: Game) -> Bool {
 
 pub spec fn Game.has_new_muddle(self, earlier: Game) -> Bool {
   is_all_wrong(@position.effect) and @turns.is_empty() and identical(@known, earlier.known)
+}
+
+pub spec fn Game.can_muddle_as(self, typed: Arrangement) -> Bool {
+  is_all_wrong(typed) and reach.can_reach(@known.dealt, typed)
+}
+
+pub spec fn Game.has_typed_muddle(self, earlier: Game, typed: Arrangement) -> Bool {
+  @has_new_muddle(earlier) and @position.effect == typed and identical(@rng, earlier.rng)
 }
 
 pub spec fn Game.differs_only_in_book(self, earlier: Game) -> Bool {
@@ -105,6 +116,16 @@ pub fn Game.muddle_again(edit self) {
   claim @has_new_muddle(old self)
 
   @position = deal.muddle(@known, edit @rng)
+  @turns.clear()
+}
+
+pub fn Game.muddle_as(edit self, typed: Arrangement) {
+  claim succeeds == (old self).can_muddle_as(typed)
+  claim if succeeds { @has_typed_muddle(old self, typed) }
+  claim if fails { identical(self, old self) }
+
+  if not deal.is_proper_muddle(typed) { fail MuddleError.not_all_wrong }
+  @position = reach.way_to(@known.dealt, typed) else fail MuddleError.out_of_reach
   @turns.clear()
 }
 

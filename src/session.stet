@@ -3,8 +3,8 @@ import printf
 import ./aim { Aim, Request }
 import ./arrangement { Sleeve, all_sleeves, dressed }
 import ./book { BookError, NamedTrick }
-import ./command { BadName, BadSleeve, BadUsage, Command }
-import ./game { Game }
+import ./command { BadArms, BadName, BadSleeve, BadUsage, Command, RepeatedArm }
+import ./game { Game, MuddleError }
 import ./help
 import ./lesson { Lesson }
 import ./notation { BadMove, Move, written }
@@ -36,6 +36,7 @@ spec fn Session.accepts(self, asked: Command) -> Bool {
     :teach(none) => not @game.is_won()
     :aim(request) => aim.is_possible(@game, request)
     :undo => not @game.turns.is_empty()
+    :muddle_as(typed) => @game.can_muddle_as(typed)
     :look | :restart | :muddle | :help | :quit => true
   }
 }
@@ -56,6 +57,7 @@ spec fn Session.has_obeyed(self, earlier: Session, asked: Command) -> Bool {
     :undo => @game.has_undone(game) and keeps_latest
     :restart => @game.has_restarted(game) and keeps_latest
     :muddle => @game.has_new_muddle(game) and keeps_latest
+    :muddle_as(typed) => @game.has_typed_muddle(game, typed) and keeps_latest
     :look | :help | :quit => identical(@game, game) and keeps_latest
   }
 }
@@ -151,8 +153,11 @@ pub fn Session.respond(edit self, line: Str) -> List<Text> uses nothing {
       BadMove(bad) => [bad_move_message(bad)]
       BadName(bad) => [bad_name_message(bad)]
       BadSleeve(_) => ["The sleeves are numbered from 1 to 8."]
+      BadArms(_) => ["Give all eight arms in order, as in \"muddle 2 #1# 4 3 6 #5# 8 7\"."]
+      RepeatedArm(_) => ["Each arm goes in just one sleeve."]
       BadUsage(bad) => ["Write that as \"{bad.verb.usage}\"."]
       BookError(error) => [book_error_message(error)]
+      MuddleError(error) => [muddle_error_message(error)]
       Refusal(refusal) => [refusal_message(refusal)]
     }
   }
@@ -182,7 +187,11 @@ fn Session.obey(edit self, asked: Command) -> List<Text> {
     }
     :muddle => {
       @game.muddle_again()
-      ["The octopus sneezes. Eight sleeves, all wrong."] + picture.octopus(@game.position.effect)
+      @sneeze()
+    }
+    :muddle_as(typed) => {
+      @game.muddle_as(typed)
+      @sneeze()
     }
     :help => help.lines(@game.known)
     :quit => {
@@ -302,6 +311,10 @@ fn Session.with_sleeves(self, news: Text) -> List<Text> {
   [news] + picture.sleeves(@game.position.effect)
 }
 
+fn Session.sneeze(self) -> List<Text> {
+  ["The octopus sneezes. Eight sleeves, all wrong."] + picture.octopus(@game.position.effect)
+}
+
 fn bad_move_message(bad: BadMove) -> Text {
   shown = printf.replace_control_chars(bad.word)
   "\"{shown}\" isn't a move. Write a name, then a count or ' if you like."
@@ -318,6 +331,14 @@ fn book_error_message(error: BookError) -> Text {
     :taken(name) => "The octopus already knows \"{name}\". Choose another name."
     :is_wriggle(name) => "\"{name}\" is a wriggle, and an octopus never forgets those."
     :in_use(name, user) => "\"{name}\" is part of \"{user}\", so forget that first."
+  }
+}
+
+fn muddle_error_message(error: MuddleError) -> Text {
+  match error {
+    :not_all_wrong =>
+      "A muddle has every arm in the wrong sleeve, and two to six sleeves inside out."
+    :out_of_reach => "The octopus's wriggles can't undo that muddle. Try swapping two of the arms."
   }
 }
 
