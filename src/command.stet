@@ -6,7 +6,7 @@ import ./notation { Move }
 // The words that begin a command, with their lines of the help.
 pub table Verb | usage: Str            | purpose: Str {
   try          | "try MOVES"           | "hear what some moves would do, without doing them"
-  do           | "do"                  | "do the latest moves: those last tried, taught or done"
+  do           | "do"                  | "do the latest moves: last tried, taught, aimed or done"
   name         | "name NAME = MOVES"   | "make a trick. \"name NAME\" names the latest moves"
   forget       | "forget NAME"         | "forget a trick"
   teach        | "teach [SLEEVE]"      | "learn to fix a sleeve and keep those that are done"

@@ -23,6 +23,10 @@ pub fn lines(known: Book) -> List<Text> {
 
   tips = """
 
+    To choose the muddle, give ARMS: all eight, in order from sleeve 1 to sleeve 8.
+    Write #4#, #4 or 4# for an arm whose sleeve is inside out, as in
+      muddle 2 #1# 4 3 6 #5# 8 7
+
     Where tricks come from:
       If wriggles A and B share just one sleeve, "A B A' B'" moves only three arms.
       "A T A'" does trick T, but to the arms that A brings into its reach.

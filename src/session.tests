@@ -153,3 +153,12 @@ test "the help's columns line up, and its tip points to aim" {
   tip = help_lines.find_where(line => line.contains("A T A'")) else panic("no such tip")
   expect help_lines[tip + 1].contains(`"aim T"`)
 }
+
+test "the help says that do plays aimed moves, and shows a muddle that can be typed" (seed: Int) {
+  var session = Session.new(seed)
+  help_lines = session.respond("help")
+  expect help_lines.any(line => line.starts_with("  do ") and line.contains("aimed"))
+  expect help_lines.any(line => line.starts_with("  muddle [ARMS] "))
+  example = help_lines.last_where(line => line.starts_with("  muddle ")) else panic("no example")
+  expect session.reply(example).starts_with("The octopus sneezes.")
+}
