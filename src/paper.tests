@@ -1,5 +1,6 @@
 // Plays whole games against pencil and paper. The paper knows only what the screen has shown, moves
 // one wriggle at a time by the rules in the help, and calls none of the game's logic.
+import random
 import ./session { Session }
 
 // The arm in each sleeve, from 1 to 8. It's negative if the sleeve is inside out.
@@ -272,6 +273,7 @@ type Action =
   | undo
   | restart
   | muddle
+  | type_muddle(seed: Int)
 
 fn Paper.write(self, picks: [Pick]) -> Text {
   names = @steps_of.keys()
@@ -286,6 +288,55 @@ fn Paper.write(self, picks: [Pick]) -> Text {
 fn Paper.aim(edit self, edit session: Session, name: Text?, wanted: SleeveNumber?) {
   number = if wanted is some(sleeve) { "{sleeve}" } else { "" }
   @read_aim(name, wanted, session.respond("aim {name else ""} {number}"))
+}
+
+fn random_row(edit rng: random.Rng) -> Row {
+  var row = copy properly_dressed
+  rng.shuffle(edit row)
+  if rng.below(8) == 0 { row[rng.below(8)] = row[0] }
+  cuff_count = rng.between(0, 8)
+  turn(edit row, rng.sample(properly_dressed, cuff_count))
+  row
+}
+
+// Returns whether the row was taken.
+fn Paper.type_muddle(edit self, edit session: Session, row: Row) -> Bool {
+  arms = row.map(arm => if arm < 0 { "#{-arm}#" } else { "{arm}" })
+  reply = session.respond("muddle {arms.join(" ")}")
+  if @slip_in(row) is some(reason) {
+    expect_refused(reply, reason)
+    return false
+  }
+
+  expect read_row(reply) == row
+  @row = row
+  @turns.clear()
+  true
+}
+
+fn Paper.slip_in(self, row: Row) -> Text? {
+  if row.map(arm => arm.abs()).sorted() != properly_dressed { return "just one sleeve" }
+  if properly_dressed.any(sleeve => row[sleeve - 1].abs() == sleeve) { return "the wrong sleeve" }
+  if row.count(arm => arm < 0) is not 2..=6 { return "two to six" }
+
+  // Doing a wriggle twice evens out both of its counts, so it's enough to try each once or never.
+  var reached: List<Row> = [properly_dressed]
+  for name, steps in @steps_of {
+    if not @tricks.has(name) { reached += reached.map(from => after(from, steps)) }
+  }
+
+  if reached.any(other => odd_counts(other) == odd_counts(row)) { none } else { "can't undo" }
+}
+
+// Whether dressing the octopus by hand takes an odd number of swaps, and of turns of a cuff.
+fn odd_counts(row: Row) -> (Bool, Bool) {
+  var arms = row.map(arm => arm.abs()), swaps = 0
+  while properly_dressed.find_where(sleeve => arms[sleeve - 1] != sleeve) is some(at) {
+    arms.swap(at, arms[at] - 1)
+    swaps += 1
+  }
+
+  (swaps % 2 == 1, row.count(arm => arm < 0) % 2 == 1)
 }
 
 fn Paper.act(edit self, edit session: Session, action: Action) {
@@ -342,6 +393,12 @@ fn Paper.act(edit self, edit session: Session, action: Action) {
       @row = read_row(session.respond("muddle"))
       @turns.clear()
       expect_muddled(@row)
+    }
+    :type_muddle(seed) => {
+      var rng = random.new(seed)
+      while not @type_muddle(edit session, random_row(edit rng)) {
+        @check_look(session.respond("look"))
+      }
     }
   }
 }
@@ -416,4 +473,10 @@ test "tricks are aimed, done, kept and aimed again" {
     :undo,
     :forget(:tuck),
   ])
+}
+
+test "with each of many hands, a typed muddle is restarted and won" {
+  wriggle = Pick { name: 0, is_twice: false, is_backwards: false }
+  seed = each(0..20)
+  check_game(seed, [:play([wriggle; 3]), :type_muddle(seed), :undo, :play_latest, :restart])
 }
