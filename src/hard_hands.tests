@@ -2,11 +2,12 @@
 import random
 import tasks
 import ./aim { Request }
-import ./arrangement { all_sleeves }
+import ./arrangement { all_sleeves, cycle }
 import ./choice { choices_for }
 import ./game { Game }
 import ./lesson
 import ./notation { Move }
+import ./reach
 
 fn longest_lesson(seed: Int) -> Int {
   var game = Game.new(seed), longest = 0
@@ -131,4 +132,29 @@ test "no hand or tricks make an aim slow or large" (seed: Int, tricks_seed: Int)
   }
 
   expect not can_aim_within_budget(game)
+}
+
+// Tries the seed's muddle as it is, and with two arms swapped, a cuff turned or both.
+fn count_reached_within(budget: Duration, seed: Int) -> Int {
+  game = Game.new(seed)
+  limits = tasks.Limits { cpu: :total(budget), memory: 64 << 20 }
+  [cycle([], []), cycle([0, 1], []), cycle([], [0]), cycle([0, 1], [0])].count(change => {
+    position = game.position.effect.then(change)
+    tasks.isolated(limits: limits, () => reach.way_to(game.known.dealt, position)) is not none
+  })
+}
+
+test "a muddle that's out of reach is refused without a search" {
+  game = Game.new(3633)
+  swapped = game.position.effect.then(cycle([0, 1], []))
+  limits = tasks.Limits { cpu: :total(1ms) }
+  expect tasks.isolated(limits: limits, () => reach.way_to(game.known.dealt, swapped)) is none
+}
+
+test "the slowest hand that we know of reaches a muddle within its budget" {
+  expect count_reached_within(1700ms, 68436) == 4
+}
+
+test "every hand reaches all the positions or half, and tells which within a budget" (seed: Int) {
+  expect count_reached_within(4s, seed) is 2 | 4
 }

@@ -1,6 +1,7 @@
 // Whether the dealt wriggles can get a dressed octopus into a position. Not every hand can.
 import ./arrangement { Arrangement, all_sleeves }
 import ./book { Wriggle, are_all_dealt }
+import ./parity
 import ./search
 import ./trick { Trick }
 
@@ -16,6 +17,8 @@ pub fn way_to(dealt: [Wriggle], position: Arrangement) -> Trick? {
   claim if result is some(way) {
     are_all_dealt(way.wriggles, dealt) and way.effect == position
   }
+
+  if parity.rules_out(dealt, position) { return none }
 
   // The search ends at a dressed octopus. Whatever gets there from the opposite of the position has
   // the position as its effect.

@@ -48,3 +48,15 @@ expect_taught 1833 32 30 < lines  # This takes about 7 MB and 2 s.
 expect_taught 7 32 1 < lines  # This takes about 2 MB and 0.1 s.
 grep -qF '  set up:' out
 grep -qF 'No set-up can do that' out
+
+# With a thousand tricks, twenty muddles that are out of reach are refused, and then one is taken.
+# These replies share one second too.
+{
+  seq 1000 | awk '{ print "name t" $1 " = waggle zip" }' | tr '0-9' 'a-j'
+  yes 'muddle 2 #3# 4 5 6 #7# 8 1' | head -n 20
+  echo 'muddle 2 #1# 4 3 6 #5# 8 7'
+  cat lessons
+} > lines
+expect_taught 12 32 1 < lines
+[ "$(grep -c "can't undo that muddle" out)" = 20 ]
+grep -qF 'The octopus sneezes' out

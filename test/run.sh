@@ -38,3 +38,7 @@ expect_text 'It changes nothing.'
 } | tr '0-9' 'a-j' | "$PROGRAM" --seed 7 > out
 [ "$(grep -c 'has learned a trick' out)" = 2001 ]
 expect_text 'Eight sleeves, all right!'
+
+# A million arms on one line.
+{ printf 'muddle '; yes '#1#' | head -n 1000000 | tr '\n' ' '; echo; } | "$PROGRAM" --seed 7 > out
+expect_text 'Give all eight arms in order'

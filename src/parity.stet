@@ -1,0 +1,28 @@
+// A quick way to tell that a position is out of reach. A search would have to visit millions of
+// positions to be sure.
+import ./arrangement { Arm, Arrangement, all_sleeves }
+import ./book { Wriggle }
+
+// Something to count in an arrangement. Two effects with even counts make another.
+type Tally = crossings | crossings_and_cuffs
+
+// The position's count is odd, where every wriggle's is even.
+pub fn rules_out(dealt: [Wriggle], position: Arrangement) -> Bool {
+  Tally.all.any(tally => {
+    tally.is_odd(position) and dealt.all(wriggle => not tally.is_odd(wriggle.effect))
+  })
+}
+
+fn Tally.is_odd(self, position: Arrangement) -> Bool {
+  cuffs = match self {
+    :crossings => 0
+    :crossings_and_cuffs => position.is_inside_out.count(is_turned => is_turned)
+  }
+
+  (crossing_count(position.arm_in) + cuffs) % 2 == 1
+}
+
+// Two arms cross if the higher one is in the lower sleeve.
+fn crossing_count(arm_in: [Arm; 8]) -> Int {
+  all_sleeves.sum(high => all_sleeves.count(low => low < high and arm_in[low] > arm_in[high]))
+}
