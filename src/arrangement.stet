@@ -77,7 +77,7 @@ pub spec fn Arrangement.sends_around(self, ring: [Sleeve]) -> Bool {
     and if ring.last() is some(last) { @sleeve_of[last] == ring[0] }
 }
 
-fn exchange(one: Sleeve, other: Sleeve) -> Arrangement {
+pub fn exchange(one: Sleeve, other: Sleeve) -> Arrangement {
   var swapped = all_sleeves
   swapped.swap(one, other)
   Arrangement { arm_in: swapped, sleeve_of: swapped, is_inside_out: [false; 8] }

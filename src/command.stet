@@ -83,6 +83,12 @@ fn sleeve_numbered(word: Str) -> Sleeve {
 }
 
 fn arrangement_in(words: [Str]) -> Arrangement {
+  claim if succeeds {
+    words.size == sleeve_count and every sleeve in 0..sleeve_count {
+      spells(words[sleeve].bytes, result.arm_in[sleeve], result.is_inside_out[sleeve])
+    }
+  }
+
   if words.size != sleeve_count { fail BadArms {} }
   arms = words.map(word => arm_written(word))
   is_inside_out = per_sleeve(sleeve => words[sleeve].has('#'))
@@ -90,7 +96,18 @@ fn arrangement_in(words: [Str]) -> Arrangement {
 }
 
 // An arm is one digit, with a mark on either side or both if its sleeve is inside out.
+spec fn spells(word: [u8], arm: Arm, is_inside_out: Bool) -> Bool {
+  digit = u8('1' + arm)
+  if is_inside_out {
+    word == ['#', digit, '#'] or word == ['#', digit] or word == [digit, '#']
+  } else {
+    word == [digit]
+  }
+}
+
 fn arm_written(word: Str) -> Arm {
+  claim if succeeds { spells(word.bytes, result, word.has('#')) }
+
   [digit] = word.trim_prefix("#").trim_suffix("#").bytes else fail BadArms {}
   Arm.of(Int(digit) - '1') else fail BadArms {}
 }

@@ -92,6 +92,18 @@ pub proof fn undo_takes_back_a_turn(
   claim identical(undone.position, before.position) and identical(undone.turns, before.turns)
 }
 
+// After a typed muddle, the next one that's dealt is the one that would have been. That leaves the
+// same wriggles and the same generator, so the same goes for the one after.
+pub fn typing_keeps_the_next_muddle(game: Game, typed: Arrangement) -> ProofOnly<Bool> {
+  claim result
+
+  var typed_in = copy game, untouched = copy game
+  typed_in.muddle_as(typed) catch _ {}
+  typed_in.muddle_again()
+  untouched.muddle_again()
+  proof_only(identical(typed_in, untouched))
+}
+
 // Whatever the player has done, the dealt wriggles can still dress the octopus.
 pub proof fn can_always_be_won(game: Game) {
   claim are_all_dealt(retraced(game.position.wriggles), game.known.dealt)

@@ -7,7 +7,7 @@ import ./choice { Choice, choices_for, effect_in, one_more_move }
 import ./game { Game }
 import ./notation { Move }
 import ./picture
-import ./search { Rival }
+import ./search { Rival, extended, longest_list }
 import ./summary
 import ./trick { performed, retraced }
 

@@ -14,18 +14,10 @@ spec fn offers_every_move(effects: [Arrangement], known: Book) -> Bool {
   }
 }
 
-// A proof's lists have no limit, but a position in one has to fit in a Size.
-const longest_list = 1 << 48
-
 // The same moves as a route, without those that change nothing.
 spec fn rival_of(known: Book, effects: [Arrangement], moves: [Move]) -> Rival {
   last = moves.last() else return Rival { route: [] }
   extended(rival_of(known, effects, moves[..moves.size - 1]), effects, effect_in(known, last))
-}
-
-spec fn extended(rival: Rival, effects: [Arrangement], effect: Arrangement) -> Rival {
-  choice = effects.find(effect) else return rival
-  if choice < longest_list { Rival { route: rival.route + [choice] } } else { rival }
 }
 
 proof fn moves_make_a_route(
@@ -50,44 +42,29 @@ proof fn moves_make_a_route(
   }
 }
 
-spec fn rival_of_wriggles(effects: [Arrangement], wriggles: [Arrangement]) -> Rival {
-  last = wriggles.last() else return Rival { route: [] }
-  extended(rival_of_wriggles(effects, wriggles[..wriggles.size - 1]), effects, last)
-}
+proof fn wriggle_is_offered(known: Book, effects: [Arrangement], wriggle: Arrangement) {
+  require offers_every_move(effects, known) and book.are_all_dealt([wriggle], known.dealt)
+  claim wriggle == dressed() or effects.has(wriggle)
 
-proof fn wriggles_make_a_route(
-  known: Book,
-  effects: [Arrangement],
-  start: Arrangement,
-  wriggles: [Arrangement],
-) {
-  require effects.size <= longest_list
-  require offers_every_move(effects, known) and book.are_all_dealt(wriggles, known.dealt)
-
-  spec route = rival_of_wriggles(effects, wriggles).route
-  claim every choice in route { choice < effects.size }
-  claim search.followed(start, effects, route) == performed(start, wriggles)
-
-  if wriggles.last() is some(last) {
-    earlier = wriggles[..wriggles.size - 1]
-    wriggles_make_a_route(known, effects, start, earlier)
-    book.has_move_for(known, last)
-    arrangement.dressed_changes_nothing(last)
-    prove performed(dressed(), [last]) == last
-    prove last == dressed() or effects.has(last)
-    arrangement.dressed_changes_nothing(performed(start, earlier))
-  }
+  book.has_move_for(known, wriggle)
+  arrangement.dressed_changes_nothing(wriggle)
+  prove performed(dressed(), [wriggle]) == wriggle
 }
 
 proof fn way_back_is_a_route(playing: Game, effects: [Arrangement], goal: [Sleeve]) {
   require effects.size <= longest_list and offers_every_move(effects, playing.known)
 
-  spec way_back = rival_of_wriggles(effects, retraced(playing.position.wriggles))
+  spec way_back = search.rival_of_wriggles(effects, retraced(playing.position.wriggles))
   claim search.is_route(way_back.route, playing.position.effect, effects, goal)
 
   game.can_always_be_won(playing)
-  wriggles_make_a_route(
-    playing.known,
+  prove every wriggle in retraced(playing.position.wriggles) {
+    wriggle == dressed() or effects.has(wriggle)
+  } by {
+    wriggle_is_offered(playing.known, effects, wriggle)
+  }
+
+  search.wriggles_make_a_route(
     effects,
     playing.position.effect,
     retraced(playing.position.wriggles),

@@ -1,13 +1,23 @@
 // A quick way to tell that a position is out of reach. A search would have to visit millions of
 // positions to be sure.
-import ./arrangement { Arm, Arrangement, all_sleeves }
-import ./book { Wriggle }
+part parity_proofs
+
+import ./arrangement { Arm, Arrangement, Sleeve, all_sleeves, dressed, exchange }
+import ./book { Wriggle, are_all_dealt }
+import ./trick { Trick, performed }
 
 // Something to count in an arrangement. Two effects with even counts make another.
 type Tally = crossings | crossings_and_cuffs
 
 // The position's count is odd, where every wriggle's is even.
 pub fn rules_out(dealt: [Wriggle], position: Arrangement) -> Bool {
+  claim every way: Trick {
+    if result and are_all_dealt(way.wriggles, dealt) { way.effect != position }
+  } by {
+    stays_even(:crossings, dealt, way.wriggles)
+    stays_even(:crossings_and_cuffs, dealt, way.wriggles)
+  }
+
   Tally.all.any(tally => {
     tally.is_odd(position) and dealt.all(wriggle => not tally.is_odd(wriggle.effect))
   })
@@ -16,7 +26,7 @@ pub fn rules_out(dealt: [Wriggle], position: Arrangement) -> Bool {
 fn Tally.is_odd(self, position: Arrangement) -> Bool {
   cuffs = match self {
     :crossings => 0
-    :crossings_and_cuffs => position.is_inside_out.count(is_turned => is_turned)
+    :crossings_and_cuffs => cuff_count(position.is_inside_out)
   }
 
   (crossing_count(position.arm_in) + cuffs) % 2 == 1
@@ -26,3 +36,5 @@ fn Tally.is_odd(self, position: Arrangement) -> Bool {
 fn crossing_count(arm_in: [Arm; 8]) -> Int {
   all_sleeves.sum(high => all_sleeves.count(low => low < high and arm_in[low] > arm_in[high]))
 }
+
+fn cuff_count(is_inside_out: [Bool]) -> Int { is_inside_out.count(is_turned => is_turned) }

@@ -1,5 +1,5 @@
 // Whether the dealt wriggles can get a dressed octopus into a position. Not every hand can.
-import ./arrangement { Arrangement, all_sleeves }
+import ./arrangement { Arrangement, all_sleeves, dressed }
 import ./book { Wriggle, are_all_dealt }
 import ./parity
 import ./search
@@ -24,9 +24,25 @@ pub fn way_to(dealt: [Wriggle], position: Arrangement) -> Trick? {
   // the position as its effect.
   start = position.backwards()
   effects = dealt.map(wriggle => wriggle.effect) + dealt.map(wriggle => wriggle.effect.backwards())
-  route = try search.shortest_route(start, effects, all_sleeves)
+  found = search.shortest_route(start, effects, all_sleeves)
+  prove every way: Trick {
+    if are_all_dealt(way.wriggles, dealt) and way.effect == position { found is not none }
+  } by {
+    search.wriggles_make_a_route(effects, start, way.wriggles)
+    trick.works_from_anywhere(start, way)
+  }
 
+  route = try found
   var way = Trick.nothing()
-  for chosen in route { way = way.then(Trick.of_wriggle(effects[chosen])) }
+  for at, chosen in route {
+    invariant are_all_dealt(way.wriggles, dealt)
+    invariant start.then(way.effect) == search.followed(start, effects, route[..at])
+
+    proof arrangement.then_is_associative(start, way.effect, effects[chosen])
+    way = way.then(Trick.of_wriggle(effects[chosen]))
+  }
+
+  proof arrangement.only_backwards_undoes(start, way.effect)
+  proof arrangement.only_backwards_undoes(start, position)
   way
 }

@@ -7,6 +7,7 @@ part search_proofs
 
 import ./arrangement { Arrangement, Sleeve, dressed }
 import ./region { Place, Region }
+import ./trick { performed }
 
 // The moves to make, as positions in a list of effects.
 pub type Route = List<Size>

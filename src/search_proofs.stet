@@ -224,3 +224,35 @@ proof fn dead_end_has_no_route(
     }
   }
 }
+
+// A proof's lists have no limit, but a position in one has to fit in a Size.
+pub const longest_list = 1 << 48
+
+pub spec fn extended(rival: Rival, effects: [Arrangement], effect: Arrangement) -> Rival {
+  choice = effects.find(effect) else return rival
+  if choice < longest_list { Rival { route: rival.route + [choice] } } else { rival }
+}
+
+pub spec fn rival_of_wriggles(effects: [Arrangement], wriggles: [Arrangement]) -> Rival {
+  last = wriggles.last() else return Rival { route: [] }
+  extended(rival_of_wriggles(effects, wriggles[..wriggles.size - 1]), effects, last)
+}
+
+pub proof fn wriggles_make_a_route(
+  effects: [Arrangement],
+  start: Arrangement,
+  wriggles: [Arrangement],
+) {
+  require effects.size <= longest_list
+  require every wriggle in wriggles { wriggle == dressed() or effects.has(wriggle) }
+
+  spec route = rival_of_wriggles(effects, wriggles).route
+  claim every choice in route { choice < effects.size }
+  claim followed(start, effects, route) == performed(start, wriggles)
+
+  if wriggles.size > 0 {
+    earlier = wriggles[..wriggles.size - 1]
+    wriggles_make_a_route(effects, start, earlier)
+    arrangement.dressed_changes_nothing(performed(start, earlier))
+  }
+}

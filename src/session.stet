@@ -122,6 +122,20 @@ pub proof fn do_hits_the_aim(asked: Session, request: Request, aimed: Session, d
   claim if request.sleeve is some(sleeve) { after.is_done(sleeve) }
 }
 
+// A typed muddle is where "restart" leads, and only another muddle changes that.
+pub proof fn restart_returns_to_what_was_typed(before: Session, asked: Command, after: Session) {
+  require after.has_obeyed(before, asked)
+
+  spec start = after.game.start().effect
+  claim match asked {
+    :muddle_as(typed) => after.game.position.effect == typed and start == typed
+    :muddle => true
+    else => start == before.game.start().effect
+  }
+
+  claim if asked is :restart { after.game.position.effect == start }
+}
+
 // This and `respond` can't use the clock or chance, so a seed and the lines typed decide the game.
 pub fn Session.new(seed: Int) -> Session uses nothing { Session { seed, game: Game.new(seed) } }
 
