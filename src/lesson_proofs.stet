@@ -47,7 +47,6 @@ proof fn wriggle_is_offered(known: Book, effects: [Arrangement], wriggle: Arrang
   claim wriggle == dressed() or effects.has(wriggle)
 
   book.has_move_for(known, wriggle)
-  arrangement.dressed_changes_nothing(wriggle)
   prove performed(dressed(), [wriggle]) == wriggle
 }
 

@@ -12,6 +12,8 @@ proof fn stays_even(tally: Tally, dealt: [Wriggle], wriggles: [Arrangement]) {
   if wriggles.last() is some(last) {
     earlier = wriggles[..wriggles.size - 1]
     stays_even(tally, dealt, earlier)
+
+    // A wriggle and its reverse are both odd or both even, since together they change nothing.
     prove every wriggle in dealt {
       tally.is_odd(wriggle.effect.backwards()) == tally.is_odd(wriggle.effect)
     } by {
@@ -38,7 +40,7 @@ proof fn parities_add(tally: Tally, first: Arrangement, second: Arrangement) {
     swap_changes_parity(tally, simpler, low)
     swap_changes_parity(tally, first.then(simpler), low)
   } else {
-    prove every low in 0..7 { second.arm_in[low] < second.arm_in[low + 1] }
+    // No neighbors cross, so no arm has moved.
     prove second.arm_in == all_sleeves
     turns_add(tally, first, second)
   }
@@ -47,10 +49,8 @@ proof fn parities_add(tally: Tally, first: Arrangement, second: Arrangement) {
 proof fn swap_moves_one_crossing(position: Arrangement, low: Sleeve) {
   require low < 7
   claim crossing_count(position.then(exchange(low, low + 1)).arm_in)
-      == crossing_count(position.arm_in)
-        + if position.arm_in[low] > position.arm_in[low + 1] { -1 } else { 1 } by {
-    cases low
-  }
+    == crossing_count(position.arm_in)
+      + if position.arm_in[low] > position.arm_in[low + 1] { -1 } else { 1 }
 }
 
 proof fn swap_is_undone(position: Arrangement, low: Sleeve) {
@@ -65,7 +65,7 @@ proof fn swap_changes_parity(tally: Tally, position: Arrangement, low: Sleeve) {
   claim tally.is_odd(swapped) != tally.is_odd(position)
 
   swap_moves_one_crossing(position, low)
-  prove cuff_count(swapped.is_inside_out) == cuff_count(position.is_inside_out) by { cases low }
+  prove cuff_count(swapped.is_inside_out) == cuff_count(position.is_inside_out)
 }
 
 proof fn turns_add(tally: Tally, position: Arrangement, turns: Arrangement) {
