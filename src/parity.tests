@@ -26,3 +26,16 @@ test "whatever isn't ruled out is in reach, so no search comes up empty" (seed: 
   dealt = game.known.dealt
   expect rules_out(dealt, position) or reach.way_to(dealt, position) is not none
 }
+
+test "swapping any two arms brings a position into reach, as the refusal suggests" (seed: Int) {
+  game = Game.new(seed)
+  for change in [cycle([0, 1], []), cycle([], [0]), cycle([0, 1], [0])] {
+    position = game.position.effect.then(change)
+    if not rules_out(game.known.dealt, position) { continue }
+    for high in all_sleeves {
+      for low in all_sleeves[..high] {
+        expect not rules_out(game.known.dealt, position.then(cycle([low, high], [])))
+      }
+    }
+  }
+}
