@@ -29,7 +29,15 @@ Leave out `--seed` for a random puzzle. With seed 7, you could type these lines 
 | `teach 2` | Shows the shortest trick that fixes sleeve 2 and keeps those that are done. A bare `teach` picks the easiest sleeve |
 | `do` | Does the trick that was just taught |
 | `aim tuck 5` | Shows how `tuck` can fix sleeve 5 and keep those that are done: the fewest wriggles to set it up, one move of `tuck`, and the set-up put back. Leave out the sleeve for the easiest, or the name to choose among all your tricks. `do` then does all three parts |
-| `help` | Explains the rules, and `look`, `forget`, `restart`, `muddle` and `quit` |
+| `muddle 2 #1# 4 3 6 #5# 8 7` | Starts on that muddle, with the same wriggles and tricks |
+| `help` | Explains the rules, and `look`, `forget`, `restart` and `quit` |
+
+`muddle [ARMS]` gives the seed's next muddle, or the one that you type. ARMS is all eight arms, in
+order from sleeve 1 to sleeve 8. Each is a digit from 1 to 8, written `#4#`, `#4` or `4#` where its
+sleeve is inside out. Every arm has to be in the wrong sleeve, with two to six sleeves inside out.
+
+About a third of seeds deal wriggles that can undo only half of all muddles, and the other half are
+refused. So to race a friend, use their seed too.
 
 ## What's proved
 
@@ -44,6 +52,11 @@ to the point where the answer is put into words. They're about replies that fini
   forgotten name is gone, and a trick always does what the moves that it was written with would do.
 - Every muddle has each arm in the wrong sleeve and two to six sleeves inside out, and is reached by
   the three or four dealt wriggles. Whatever you do next, they can still dress the octopus.
+- A typed muddle is taken exactly when it meets those rules, however many wriggles it takes to
+  reach. Once it's taken, each sleeve has just the arm and the cuff that its word gave it,
+  there's nothing to undo, and `restart` goes back to it.
+- Typing a muddle doesn't change your wriggles, tricks or latest moves, or the muddles that a bare
+  `muddle` goes on to give.
 - The search that `teach` makes never comes up empty. Its lesson fixes its sleeve and restores every
   sleeve that was done when you asked, and no sequence that you could type does that in fewer moves.
   A bare `teach` picks the sleeve with the shortest lesson, and the lowest of those that tie.
@@ -58,10 +71,11 @@ to the point where the answer is put into words. They're about replies that fini
 - `try` summarizes the true effect of its moves, and finds the rings that the arms really go around.
   `try`, `teach`, `aim`, `look` and `help` don't move the octopus, or change your tricks.
 - `undo` goes back to where the last line of moves was played from, and `restart` to the muddle that
-  you were given. Both keep your tricks.
+  you were given or typed. Both keep your tricks.
 - A line that's refused changes nothing. A command is carried out unless it uses an unknown name,
-  gives a name that's taken, forgets a wriggle or a trick that another uses, or has nothing to work
-  on: no latest moves, nothing to undo, a sleeve that's already done, or nothing that can be aimed.
+  gives a name that's taken, forgets a wriggle or a trick that another uses, types a muddle that
+  breaks the rules above, or has nothing to work on: no latest moves, nothing to undo, a sleeve
+  that's already done, or nothing that can be aimed.
 
 The compiler also checks that a game uses no clock or chance beyond its seed.
 
@@ -71,7 +85,7 @@ The compiler also checks that a game uses no clock or chance beyond its seed.
   and counts of moves are printed truthfully. That includes what a summary says about repeats, and
   about the sleeves that it would fix or spoil. Whole games are checked against a pencil-and-paper
   model that knows only what's on the screen.
-- Which reason a refused `aim` gives, and that tricks are listed from the oldest.
+- Which reason a refused `aim` or `muddle` gives, and that tricks are listed from the oldest.
 - That a dealt wriggle is one ring of three to five arms, that the hand follows the other rules in
   NOTES.md, and that a seed deals the same puzzle from one release to the next.
 - That every reply finishes, without a crash. In particular, dealing scrambles at random until the
@@ -82,3 +96,6 @@ The compiler also checks that a game uses no clock or chance beyond its seed.
   hold those hands, and random hands, tricks and orders of sleeves, to budgets of work and memory.
 - What aiming costs. With a hundred of the costliest tricks, a reply takes under 0.05 s, even if
   it's a refusal. Tests hold that to a budget too.
+- What a typed muddle costs. It usually takes a few milliseconds, whatever your tricks, and the
+  slowest that we saw in 900,000 seeds took about 0.2 s. Tests hold that hand, and random ones, to
+  budgets.
