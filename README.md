@@ -41,41 +41,59 @@ refused. So to race a friend, use their seed too.
 
 ## What's proved
 
-These hold for every seed and every line, from the point where the line has been read as a command
-to the point where the answer is put into words. They're about replies that finish.
+These hold for every seed, whatever you type. The proofs cover what the game does with a command.
+They don't show that it reads your line correctly, prints the right words, or always finishes its
+reply. Those are only tested. Each word of a sequence counts as one move, even a trick or `jig3`.
+
+Moves and tricks:
 
 - Every sleeve always holds exactly one arm. A wriggle sends the arms around its ring, each with its
   twist, and then turns its cuffs.
 - From any position, a sequence or a named trick has precisely the effect of its wriggles performed
   in order, however it's nested, repeated or reversed.
 - Naming or forgetting a trick doesn't move the octopus, or change what another trick does. A
-  forgotten name is gone, and a trick always does what the moves that it was written with would do.
-- Every muddle has each arm in the wrong sleeve and two to six sleeves inside out, and is reached by
-  the three or four dealt wriggles. Whatever you do next, they can still dress the octopus.
-- A typed muddle is taken exactly when it meets those rules, however many wriggles it takes to
-  reach. Once it's taken, each sleeve has just the arm and the cuff that its word gave it,
-  there's nothing to undo, and `restart` goes back to it.
-- Typing a muddle doesn't change your wriggles, tricks or latest moves, or the muddles that a bare
-  `muddle` goes on to give.
-- The search that `teach` makes never comes up empty. Its lesson fixes its sleeve and restores every
-  sleeve that was done when you asked, and no sequence that you could type does that in fewer moves.
-  A bare `teach` picks the sleeve with the shortest lesson, and the lowest of those that tie.
-- An aimed lesson is a set-up of dealt wriggles, one move of the trick that you asked for, and that
-  set-up put back. It fixes its sleeve, and restores every sleeve that was done when you asked.
-- No set-up that you could type is shorter, and `aim` is refused only if none of any length works.
-  Ties go to the lowest sleeve, then the trick that comes first in your list, and then the smallest
-  sum of counts. In the set-up and the trick, a move that's the same both ways goes forwards.
-- Straight after a lesson is shown, `do` plays its moves, and keeps its promise. If `teach` or `aim`
-  was refused, or the octopus has moved since, `do` still plays the latest moves, and promises
-  nothing.
-- `try` summarizes the true effect of its moves, and finds the rings that the arms really go around.
-  `try`, `teach`, `aim`, `look` and `help` don't move the octopus, or change your tricks.
-- `undo` goes back to where the last line of moves was played from, and `restart` to the muddle that
-  you were given or typed. Both keep your tricks.
-- A line that's refused changes nothing. A command is carried out unless it uses an unknown name,
-  gives a name that's taken, forgets a wriggle or a trick that another uses, types a muddle that
-  breaks the rules above, or has nothing to work on: no latest moves, nothing to undo, a sleeve
-  that's already done, or nothing that can be aimed.
+  forgotten name is gone.
+- `try` works out the true effect of its moves, and the rings that the arms go around. The rest of
+  its summary is only tested.
+
+Muddles:
+
+- Every muddle has each arm in the wrong sleeve, and two to six sleeves inside out. That's checked
+  on every deal, and whenever you type one.
+- Your three or four wriggles can always dress the octopus, from any muddle and after any moves.
+- A typed muddle is taken if it's all wrong in that way and your wriggles can undo it, however many
+  moves that needs. Any other is refused.
+- Once it's taken, each arm and cuff is as you gave it, and there's nothing to undo. Your wriggles,
+  tricks and latest moves stay, and so do the muddles that a bare `muddle` goes on to give.
+
+Lessons:
+
+- A lesson from `teach` or `aim` fixes its sleeve, and restores every sleeve that was done when you
+  asked. Type `do` straight away, and it does just that. Once the octopus has moved, `do` plays the
+  latest moves and promises nothing.
+- `teach` has a lesson for every sleeve that isn't done, and no sequence does the job in fewer
+  moves. A bare `teach` picks the sleeve with the shortest lesson, and the lowest of those that tie.
+- `aim` gives a set-up, one move of the trick, and the set-up put back. That move may be backwards
+  or have a count. A set-up has only dealt wriggles, and never your tricks.
+- No set-up of wriggles has fewer moves, and `aim` says that none can do it only if none of any
+  length can. One that uses your tricks may be shorter.
+- Where set-ups are equally short, `aim` takes the lowest sleeve, then the first trick in your list,
+  and then the smallest sum of counts. In the set-up and the trick, a move that's the same both ways
+  goes forwards.
+
+Other commands:
+
+- `try`, `teach`, `aim`, `look` and `help` don't move the octopus, or change your tricks.
+- `undo` takes back the last line of moves, and `restart` goes back to the muddle that you were
+  given or typed. Both keep your tricks.
+- A line that's refused changes nothing. So after a refused `teach` or `aim`, `do` still plays the
+  moves from before it.
+- Once a command has been read, it's refused only if it:
+  - uses an unknown name, or gives a name that's taken
+  - forgets a wriggle, or a trick that another trick uses
+  - types a muddle that breaks the rules above
+  - has nothing to work on: no latest moves, nothing to undo, a sleeve that's already done, no
+    tricks to aim, or no set-up that works
 
 The compiler also checks that a game uses no clock or chance beyond its seed.
 
@@ -89,7 +107,7 @@ The compiler also checks that a game uses no clock or chance beyond its seed.
 - That a dealt wriggle is one ring of three to five arms, that the hand follows the other rules in
   NOTES.md, and that a seed deals the same puzzle from one release to the next.
 - That every reply finishes, without a crash. In particular, dealing scrambles at random until the
-  muddle is all wrong. So that rule is checked on every deal, and only tests show that dealing ends.
+  muddle is all wrong, and only tests show that it ends.
 - What a lesson costs. Teaching a whole game usually takes a few milliseconds, and the worst lesson
   in the first 100,000 seeds takes about 0.05 s and 11 MB. Each trick is more moves to try, so on
   the hardest hands that we know of, thirty take up to about 0.3 s, and a thousand about 2 s. Tests
