@@ -26,3 +26,33 @@ For the owner to decide. None of these breaks a rule in NOTES.md:
   NOTES.md.
 - A muddle that's out of reach is refused with "Try swapping two of the arms". About a quarter of
   such swaps put an arm in its own sleeve, and so get a second refusal. All the others worked.
+
+## 2027-01-07, at 21a0e30
+No bug was found. This review looked where the one above didn't, again on the built program:
+
+- Every seed that the game can pick by itself, from 0 to 999,999. Each deal ended, each hand follows
+  the rules in NOTES.md, and its first two muddles are all wrong. 31.5% of the hands reach only half
+  of the muddles. In 200 games without `--seed`, the printed seed dealt the same game again.
+- The worst cases, in place of random ones. For 200 of the weakest hands among those seeds, a
+  separate search listed every position that they reach, which is always all or half, and up to 22
+  moves away. The farthest muddles were each taken within 0.2 s. The farthest last cuffs were taught
+  in just as many moves as that search needed. With tricks chosen not to help, the slowest lessons
+  took about 0.25 s with thirty, 0.4 s with a hundred and 2.5 s with a thousand, much as README.md
+  says.
+- How lines are read, and which refusal comes first. About 100,000 lines, most with a mistake, were
+  checked against a model of the rules, and so were all 40,320 orders of the arms on eight seeds,
+  with random cuffs and slips. 5,800 aims were checked against every set-up of at most one move,
+  including the order in which ties are broken.
+- Live input and output: a line sent only after the last reply, a byte at a time, non-blocking
+  pipes, a slow reader, stopping and resuming, `quit` with the input still open, and a full disk,
+  which is reported and exits with 101. Memory didn't grow over 12,500 muddles in one sitting.
+
+For the owner to decide, as well as the three above. None of these loses anything or gives a wrong
+answer:
+
+- The seed is printed only in the game's first line, and neither `look` nor `help` shows it. To race
+  a friend or retry a muddle tomorrow with the same wriggles, a player has to scroll back for it.
+- A no-break space, which text pasted from a chat may have, doesn't separate words. With one in
+  `muddle 2 #1# 4 3 6 #5# 8 7`, the refusal gives as its example a line that looks just the same.
+- NOTES.md says that the mark for backwards may be curly. That holds for the apostrophe in `jig’`,
+  but the opening quote in `jig‘` is refused as not a move.
