@@ -1,4 +1,5 @@
 // Whole conversations about `muddle ARMS`.
+import ./screen { shown }
 import ./session { Session }
 
 const in_pairs = "muddle 2 #1# 4 3 6 #5# 8 7"
@@ -9,17 +10,6 @@ const not_all_wrong =
   "A muddle has every arm in the wrong sleeve, and two to six sleeves inside out."
 
 const out_of_reach = "The octopus's wriggles can't undo that muddle. Try swapping two of the arms."
-
-// The sleeves that the line's reply shows, written as they would be typed.
-fn shown(edit session: Session, line: Str) -> Text {
-  reply = session.respond(line)
-  at = reply.find_where(row => row.starts_with("  cuff ")) else panic("no sleeves shown")
-  cuffs = reply[at].words().list()
-  arms = reply[at + 1].words().list()
-  List
-    .filled_by(8, n => if cuffs[n + 1] == "###" { "#{arms[n + 1]}#" } else { "{arms[n + 1]}" })
-    .join(" ")
-}
 
 test "a typed muddle is played from, and restart goes back to it" {
   var session = Session.new(7)
