@@ -26,6 +26,7 @@
     it.
 13. Typing a muddle never changes my wriggles or tricks, or the muddles that a bare `muddle` goes on
     to give.
+14. A line gets the same reply, and has the same effect, whichever white space separates its words.
 
 ## Other rules that a player would notice
 - A sleeve is done when it holds its own arm and is the right way out.
@@ -62,6 +63,8 @@
   set-up that works. A command's word is shaped like a name, so `aim undo` is an unknown NAME.
 - Capitals don't matter. A name is made of a to z and hyphens, begins with a letter, and can't be a
   command. On any line, `=` is a word of its own, with or without spaces.
+- A line ends only at LF or CR LF. Other white space, even U+0085 or U+2028, is just a space, and a
+  line of nothing else is blank.
 - The mark for backwards may be curly, and may come before the count or after it. `do MOVES` is the
   same as `MOVES`.
 - A name that's in use has to be forgotten before it's given again, and a trick can't be forgotten

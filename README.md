@@ -39,6 +39,10 @@ sleeve is inside out. Every arm has to be in the wrong sleeve, with two to six s
 About a third of seeds deal wriggles that can undo only half of all muddles, and the other half are
 refused. So to race a friend, use their seed too.
 
+You can paste a line from a chat. Whatever Unicode counts as white space, such as a no-break space,
+works as an ordinary space. Any other character is part of its word, even one that you can't see,
+such as the zero-width space U+200B. So if a pasted line looks right and is refused, type it afresh.
+
 ## What's proved
 
 These hold for every seed, whatever you type. The proofs cover what the game does with a command.

@@ -1,4 +1,5 @@
 // What a typed line asks for.
+import unicode
 import ./aim { Request }
 import ./arrangement { Arm, Arrangement, Sleeve, per_sleeve, sleeve_count }
 import ./notation { Move }
@@ -46,7 +47,7 @@ pub data RepeatedArm {}
 pub fn parse(typed: Str) -> Command? {
   // Some keyboards curl an apostrophe.
   line = typed.lower_ascii().replace("’", "'").replace("=", " = ")
-  words = line.words().list()
+  words = unicode.words(line)
   first = try words.first()
   verb = Verb.from_name(first) else return :play(moves_in(words))
   match (verb, words[1..]) {
