@@ -9,7 +9,9 @@ const bad_arms = `Give all eight arms in order, as in "muddle 2 #1# 4 3 6 #5# 8 
 const not_all_wrong =
   "A muddle has every arm in the wrong sleeve, and two to six sleeves inside out."
 
-const out_of_reach = "The octopus's wriggles can't undo that muddle. Try swapping two of the arms."
+fn try_swapping(one: Int, other: Int) -> Text {
+  "The octopus's wriggles can't undo that muddle. Try swapping arms {one} and {other}."
+}
 
 test "a typed muddle is played from, and restart goes back to it" {
   var session = Session.new(7)
@@ -92,10 +94,24 @@ test "a muddle that the wriggles can't undo is refused, once it has no other sli
   _ = session.respond("waggle3")
   var untouched = copy session
   expect session.respond("muddle 2 #3# 4 5 6 7 8 1") == [not_all_wrong]
-  expect session.respond("muddle 2 #3# 4 5 6 #7# 8 1") == [out_of_reach]
+  expect session.respond("muddle 2 #3# 4 5 6 #7# 8 1") == [try_swapping(2, 4)]
+  expect session.respond("muddle 3 #2# 4 5 6 #7# 8 1") == [not_all_wrong]
   for next in ["look", "do", "undo", "restart", "muddle"] {
     expect session.respond(next) == untouched.respond(next)
   }
 
   expect shown(edit session, "muddle 4 #3# 2 5 6 #7# 8 1") == "4 #3# 2 5 6 #7# 8 1"
+}
+
+test "a refusal names the first swap that works, with its arms in the order typed" {
+  (seed, typed, one, other, swapped) = each(
+    (4, "#8# 1 2 #3# 4 5 #6# 7", 8, 2, "2 1 #8# #3# 4 5 #6# 7"),
+    (4, "#8# 1 2 #3# 4 5 #6# 7", 8, 2, "#2# 1 8 #3# 4 5 #6# 7"),
+    (4, "2 3 1 #5# 4 #7# 8 6", 2, 5, "#5# 3 1 2 4 #7# 8 6"),
+    (4, "3 4 2 #5# 6 #7# 8 1", 3, 4, "4 3 2 #5# 6 #7# 8 1"),
+    (1, "2 #1# 4 3 6 #5# 8 #7#", 2, 4, "4 #1# 2 3 6 #5# 8 #7#"),
+  )
+  var session = Session.new(seed)
+  expect session.respond("muddle {typed}") == [try_swapping(one, other)]
+  expect shown(edit session, "muddle {swapped}") == swapped
 }
