@@ -299,12 +299,17 @@ fn random_row(edit rng: random.Rng) -> Row {
   row
 }
 
+fn muddle_line(row: Row) -> Text {
+  arms = row.map(arm => if arm < 0 { "#{-arm}#" } else { "{arm}" })
+  "muddle {arms.join(" ")}"
+}
+
 // Returns whether the row was taken.
 fn Paper.type_muddle(edit self, edit session: Session, row: Row) -> Bool {
-  arms = row.map(arm => if arm < 0 { "#{-arm}#" } else { "{arm}" })
-  reply = session.respond("muddle {arms.join(" ")}")
+  reply = session.respond(muddle_line(row))
   if @slip_in(row) is some(reason) {
     expect_refused(reply, reason)
+    if reason == "can't undo" { @check_advice(session, row, reply[0]) }
     return false
   }
 
@@ -312,6 +317,32 @@ fn Paper.type_muddle(edit self, edit session: Session, row: Row) -> Bool {
   @row = row
   @turns.clear()
   true
+}
+
+// The advice names the first swap that leaves no slip, and the game takes it.
+fn Paper.check_advice(self, session: Session, row: Row, advice: Str) {
+  for first in 0..8 {
+    for second in first + 1..8 {
+      swaps = ways_to_swap(row, first, second)
+      if swaps.any(swapped => @slip_in(swapped) is not none) { continue }
+      expect digits(advice) == [row[first].abs(), row[second].abs()]
+      for swapped in swaps {
+        var advised = copy session
+        expect read_row(advised.respond(muddle_line(swapped))) == swapped
+      }
+
+      return
+    }
+  }
+
+  panic("no swap works")
+}
+
+// The marks may move with the arms, or stay in place.
+fn ways_to_swap(row: Row, first: Int, second: Int) -> List<Row> {
+  var moved = copy row
+  moved.swap(first, second)
+  [moved, List.filled_by(8, at => moved[at].abs() * row[at].sign())]
 }
 
 fn Paper.slip_in(self, row: Row) -> Text? {
@@ -479,4 +510,18 @@ test "with each of many hands, a typed muddle is restarted and won" {
   wriggle = Pick { name: 0, is_twice: false, is_backwards: false }
   seed = each(0..20)
   check_game(seed, [:play([wriggle; 3]), :type_muddle(seed), :undo, :play_latest, :restart])
+}
+
+test "whatever the hand and the muddle, the swap that's advised is taken" (seed: Int) {
+  var rng = random.new(seed)
+
+  // Most hands reach everything, so draw until there's something to advise.
+  loop {
+    var session = Session.new(rng.below(1_000_000)), paper = Paper.new(session.welcome())
+    var row = copy paper.row
+    rng.shuffle(edit row)
+    if paper.slip_in(row) != "can't undo" { continue }
+    expect not paper.type_muddle(edit session, row)
+    return
+  }
 }
