@@ -1,12 +1,7 @@
 # Notes
 
 ## Open questions
-- Should a typed muddle that the dealt wriggles can't reach be refused? The ticket doesn't list that
-  slip, but about a third of all hands reach only half of the muddles. Taking one would break rules
-  3 and 5, so it's refused, after the ticket's three slips, with
-  `The octopus's wriggles can't undo that muddle. Try swapping two of the arms.`
-- Does that ticket's "every reply should come within a second" cover `teach`? It's read as every
-  reply to `muddle`, since a shortest lesson can take longer with many hundreds of tricks.
+None.
 
 ## Rules that must always hold
 1. Every sleeve always holds exactly one arm.
@@ -27,6 +22,8 @@
 13. Typing a muddle never changes my wriggles or tricks, or the muddles that a bare `muddle` goes on
     to give.
 14. A line gets the same reply, and has the same effect, whichever white space separates its words.
+15. When I'm told to swap two arms, the muddle with just those two swapped is taken, whether the `#`
+    marks move with the arms or stay in place. The refusal itself changes nothing.
 
 ## Other rules that a player would notice
 - A sleeve is done when it holds its own arm and is the right way out.
@@ -37,11 +34,13 @@
 - The dealt wriggles can bring any arm to any sleeve. No two have the same sleeves, some pair shares
   just one, and at least one turns a single cuff.
 - A muddle has two to six sleeves inside out. The seed also decides what a bare `muddle` gives.
-- A new muddle, given or typed, gets the same reply. It leaves nothing to undo, counts moves afresh
-  and keeps the latest moves.
+- A new muddle, given or typed, gets the same reply. It replaces the old one without asking, leaves
+  nothing to undo, counts moves afresh and keeps the latest moves.
 - `muddle ARMS` is refused for the first of these: not eight words that are each an arm, an arm
   given twice, an arm in its own sleeve or not two to six inside out, and a muddle that the wriggles
   can't reach. Its reply comes within a second, however many tricks there are.
+- The refusal of a muddle that's out of reach names two arms to swap, in the order typed. Of the
+  swaps that work, it takes the lowest first sleeve, and then the lowest second sleeve.
 - A seed is any whole number that fits in 64 signed bits. A count is one from 1 up.
 - Each word of a sequence is one move, even a trick or `jig3`. That's how a win is counted, and how
   a lesson is shortest. Moves that were undone don't count.

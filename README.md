@@ -37,7 +37,8 @@ order from sleeve 1 to sleeve 8. Each is a digit from 1 to 8, written `#4#`, `#4
 sleeve is inside out. Every arm has to be in the wrong sleeve, with two to six sleeves inside out.
 
 About a third of seeds deal wriggles that can undo only half of all muddles, and the other half are
-refused. So to race a friend, use their seed too.
+refused. The refusal names two arms to swap, which works whether you move their `#` marks or leave
+them in place. To race a friend on the very same muddle, use their seed too.
 
 You can paste a line from a chat. Whatever Unicode counts as white space, such as a no-break space,
 works as an ordinary space. Any other character is part of its word, even one that you can't see,

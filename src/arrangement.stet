@@ -94,6 +94,12 @@ pub fn Arrangement.then(self, effect: Arrangement) -> Arrangement {
   }
 }
 
+// The arms in two sleeves change places, and their twists either go with them or stay behind.
+pub fn Arrangement.ways_to_swap(self, first: Sleeve, second: Sleeve) -> [Arrangement; 2] {
+  moved = @then(exchange(first, second))
+  [moved, Arrangement { ..moved, is_inside_out: @is_inside_out }]
+}
+
 pub fn Arrangement.backwards(self) -> Arrangement {
   claim @then(result) == dressed() and result.then(self) == dressed()
 

@@ -1,6 +1,6 @@
 // A game in progress: what the octopus knows, where its arms are, and how they got there.
 import random { Rng }
-import ./arrangement { Arrangement, dressed, sleeve_count }
+import ./arrangement { Arm, Arrangement, dressed, sleeve_count }
 import ./book { Book, are_all_dealt }
 import ./deal
 import ./notation { Move }
@@ -10,7 +10,9 @@ import ./trick { Trick, performed, retraced }
 // One line of moves, and the position that it was played from.
 pub data Turn { moves: List<Move>, before: Trick }
 
-pub type MuddleError = not_all_wrong | out_of_reach
+pub type MuddleError =
+  | not_all_wrong
+  | out_of_reach(one: Arm, other: Arm)  // With these two swapped, it would be taken.
 
 pub type Game {
   pub readonly known: Book,
@@ -137,8 +139,30 @@ pub fn Game.muddle_as(edit self, typed: Arrangement) {
   claim if fails { identical(self, old self) }
 
   if not deal.is_proper_muddle(typed) { fail MuddleError.not_all_wrong }
-  @position = reach.way_to(@known.dealt, typed) else fail MuddleError.out_of_reach
+  @position = reach.way_to(@known.dealt, typed) else {
+    (one, other) = @arms_to_swap(typed) else panic("every hand can reach some swap of a muddle")
+    fail MuddleError.out_of_reach(one, other)
+  }
+
   @turns.clear()
+}
+
+// A dealt hand that misses a muddle reaches every swap of it. So only the first swap that leaves
+// every arm in the wrong sleeve costs any searching.
+fn Game.arms_to_swap(self, typed: Arrangement) -> (Arm, Arm)? {
+  for first in 0..sleeve_count {
+    for second in first + 1..sleeve_count {
+      if typed.ways_to_swap(first, second).all(swapped => @would_take(swapped)) {
+        return (typed.arm_in[first], typed.arm_in[second])
+      }
+    }
+  }
+
+  none
+}
+
+fn Game.would_take(self, typed: Arrangement) -> Bool {
+  deal.is_proper_muddle(typed) and reach.way_to(@known.dealt, typed) is not none
 }
 
 pub fn Game.play(edit self, moves: [Move]) {

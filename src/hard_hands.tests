@@ -8,6 +8,7 @@ import ./game { Game }
 import ./lesson
 import ./notation { Move }
 import ./reach
+import ./session { Session }
 
 fn longest_lesson(seed: Int) -> Int {
   var game = Game.new(seed), longest = 0
@@ -144,7 +145,7 @@ fn count_reached_within(budget: Duration, seed: Int) -> Int {
   })
 }
 
-test "a muddle that's out of reach is refused without a search" {
+test "a muddle that's out of reach is ruled out without a search" {
   game = Game.new(3633)
   swapped = game.position.effect.then(cycle([0, 1], []))
   limits = tasks.Limits { cpu: :total(1ms) }
@@ -157,4 +158,14 @@ test "the slowest hand that we know of reaches a muddle within its budget" {
 
 test "every hand reaches all the positions or half, and tells which within a budget" (seed: Int) {
   expect count_reached_within(4s, seed) is 2 | 4
+}
+
+test "the slowest advice that we know of is given within its budget" {
+  limits = tasks.Limits { cpu: :total(2400ms), memory: 64 << 20 }
+  reply = tasks.isolated(limits: limits, () => {
+    var session = Session.new(523949)
+    session.respond("muddle 8 4 5 7 #1# 3 #6# 2")
+  })
+
+  expect reply[0].ends_with("Try swapping arms 8 and 4.")
 }

@@ -27,7 +27,7 @@ test "whatever isn't ruled out is in reach, so no search comes up empty" (seed: 
   expect rules_out(dealt, position) or reach.way_to(dealt, position) is not none
 }
 
-test "swapping any two arms brings a position into reach, as the refusal suggests" (seed: Int) {
+test "swapping any two arms brings a position into reach, so advice is quick" (seed: Int) {
   game = Game.new(seed)
   for change in [cycle([0, 1], []), cycle([], [0]), cycle([0, 1], [0])] {
     position = game.position.effect.then(change)

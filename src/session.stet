@@ -352,7 +352,10 @@ fn muddle_error_message(error: MuddleError) -> Text {
   match error {
     :not_all_wrong =>
       "A muddle has every arm in the wrong sleeve, and two to six sleeves inside out."
-    :out_of_reach => "The octopus's wriggles can't undo that muddle. Try swapping two of the arms."
+    :out_of_reach(one, other) => {
+      arms = "{summary.label(one)} and {summary.label(other)}"
+      "The octopus's wriggles can't undo that muddle. Try swapping arms {arms}."
+    }
   }
 }
 

@@ -58,5 +58,10 @@ grep -qF 'No set-up can do that' out
   cat lessons
 } > lines
 expect_taught 12 32 1 < lines
-[ "$(grep -c "can't undo that muddle" out)" = 20 ]
+[ "$(grep -c "can't undo that muddle. Try swapping arms 2 and 4." out)" = 20 ]
 grep -qF 'The octopus sneezes' out
+
+# The slowest advice that we know of, and then the game that it left alone.
+{ echo 'muddle 8 4 5 7 #1# 3 #6# 2'; cat lessons; } > lines
+expect_taught 523949 32 1 < lines
+grep -qF 'Try swapping arms 8 and 4.' out
