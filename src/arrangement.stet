@@ -96,6 +96,14 @@ pub fn Arrangement.then(self, effect: Arrangement) -> Arrangement {
 
 // The arms in two sleeves change places, and their twists either go with them or stay behind.
 pub fn Arrangement.ways_to_swap(self, first: Sleeve, second: Sleeve) -> [Arrangement; 2] {
+  claim every sleeve in 0..sleeve_count {
+    from = if sleeve == first { second } else if sleeve == second { first } else { sleeve }
+    result[0].arm_in[sleeve] == @arm_in[from]
+      and result[1].arm_in[sleeve] == @arm_in[from]
+      and result[0].is_inside_out[sleeve] == @is_inside_out[from]
+      and result[1].is_inside_out[sleeve] == @is_inside_out[sleeve]
+  }
+
   moved = @then(exchange(first, second))
   [moved, Arrangement { ..moved, is_inside_out: @is_inside_out }]
 }
