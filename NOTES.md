@@ -24,6 +24,7 @@ None.
 14. A line gets the same reply, and has the same effect, whichever white space separates its words.
 15. When I'm told to swap two arms, the muddle with just those two swapped is taken, whether the `#`
     marks move with the arms or stay in place. The refusal itself changes nothing.
+16. Starting with the seed that `look` shows deals the same wriggles and the same first muddle.
 
 ## Other rules that a player would notice
 - A sleeve is done when it holds its own arm and is the right way out.

@@ -17,7 +17,8 @@ are inside out. It knows three or four wriggles, which you combine into tricks o
     stet build
     tmp/main --seed 7
 
-Leave out `--seed` for a random puzzle. With seed 7, you could type these lines in turn:
+Leave out `--seed` for a random puzzle. The last line of `look` always gives the game's seed, so
+that a friend can start on the same one. With seed 7, you could type these lines in turn:
 
 | Line | What it does |
 |-|-|

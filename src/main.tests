@@ -41,6 +41,16 @@ test "a seed that's picked for the player can be dealt again" with scenarios {
   })
 }
 
+test "the seed that look shows deals the same wriggles and the same first muddle" with scenarios {
+  options = each("", "--seed -5", "--seed {Int.min_value()}", "--seed {Int.max_value()}")
+  with_game(() => {
+    game = run_command(options, input: "muddle\nlook\n").stdout
+    (_, some(ending)) = game.cut_text("\nThis is seed ") else panic("no seed shown")
+    again = run_command("--seed {ending.trim_suffix(".\n\n")}")
+    expect again.stdout.contains("Its wriggles:") and game.starts_with(again.stdout)
+  })
+}
+
 test "each line is answered as it arrives, until quit" with scenarios {
   with_game(() => {
     game = start_command("--seed 7")

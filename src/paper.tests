@@ -16,6 +16,7 @@ data Step { wriggle: Wriggle, is_backwards: Bool }
 data Turn { sequence: Text, before: Row }
 
 type Paper {
+  seed: Text,
   row: Row,
   turns: List<Turn> = [],
   steps_of: Map<Text, List<Step>> = Map(),
@@ -68,7 +69,8 @@ fn turn(edit row: Row, cuffs: [Int]) {
 fn done(row: Row) -> List<Int> { properly_dressed.filter(sleeve => row[sleeve - 1] == sleeve) }
 
 fn Paper.new(screen: [Text]) -> Paper {
-  var paper = Paper { row: read_row(screen) }
+  seed = screen[0].trim_prefix("EIGHT SLEEVES, ALL WRONG (seed ").trim_suffix(")")
+  var paper = Paper { seed, row: read_row(screen) }
   for line in screen.filter(line => line.contains(" moves arms ")) {
     name = line.trim().cut(' ').0
     paper.steps_of[name] = [Step { wriggle: read_wriggle(line), is_backwards: false }]
@@ -138,10 +140,12 @@ fn Paper.forget(edit self, name: Str, reply: [Text]) {
   if uses_name(@latest else "", name) { @latest = none }
 }
 
-// Each trick is listed as it was written, and does what that would do today.
+// Each trick is listed as it was written, and does what that would do today. The seed comes last.
 fn Paper.check_look(self, screen: [Text]) {
   expect read_row(screen) == @row
-  listed = screen[(screen.find("Your tricks:") else screen.size - 1) + 1..].chunks(2).list()
+  end = screen.size - 1
+  expect screen[end] == "This is seed {@seed}."
+  listed = screen[(screen.find("Your tricks:") else end - 1) + 1..end].chunks(2).list()
   expect listed.size == @tricks.size
   for at, name in @tricks.keys() {
     expect listed[at][0] == "  {name} = {@tricks[name]}"

@@ -20,6 +20,9 @@ pub type Session {
 }
   claim if @latest is some(moves) { @game.known.knows_all(moves) }
 
+  // The seed that "look" shows is still the one that dealt the game.
+  claim every method { @seed == old @seed }
+
 // Why a command has nothing to work on.
 type Refusal = no_latest | nothing_to_undo | already_done(Sleeve) | all_done | no_tricks | no_set_up
 
@@ -148,7 +151,7 @@ pub fn Session.welcome(self) -> List<Text> {
 
   moves = "{@game.known.dealt[0].name} {@game.known.dealt[1].name}"
   hint = "Type \"{moves}\" to move, \"try {moves}\" to think first, or \"help\"."
-  title + @look() + ["", hint]
+  title + @overview() + ["", hint]
 }
 
 pub fn Session.respond(edit self, line: Str) -> List<Text> uses nothing {
@@ -190,7 +193,7 @@ fn Session.obey(edit self, asked: Command) -> List<Text> {
     :forget(name) => @forget(name)
     :teach(sleeve) => @teach(sleeve)
     :aim(request) => @aim(request)
-    :look => @look()
+    :look => @overview() + ["This is seed {@seed}."]
     :undo => {
       moves = @game.undo() else fail Refusal.nothing_to_undo
       @with_sleeves("Took back {written(moves)}.")
@@ -306,7 +309,7 @@ fn Session.aim(edit self, asked: Request) -> List<Text> {
   aimed.explained(@game) + [lesson_hint]
 }
 
-fn Session.look(self) -> List<Text> {
+fn Session.overview(self) -> List<Text> {
   wriggles = @game.known.dealt.map(wriggle => {
     "  {wriggle.name.pad_end(7)}{summary.in_brief(wriggle.effect)}"
   })

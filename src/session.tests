@@ -90,6 +90,16 @@ test "a named trick is listed, counts as one move and outlasts the muddle" {
   expect session.reply("look").contains("Your tricks:\n  dress = {solution}\n")
 }
 
+test "look gives the seed straight after the last wriggle or trick, whatever muddles have come" {
+  var session = Session.new(7)
+  expect session.reply("look").ends_with("1>2>5>8>7>1, then turns cuff 2\nThis is seed 7.")
+  for line in ["name tuck = flop jig flop' jig'", "muddle", "muddle 2 #1# 4 3 6 #5# 8 7", "tuck"] {
+    _ = session.respond(line)
+  }
+
+  expect session.reply("look").ends_with("1>2>7>1, then turns cuffs 2 and 7\nThis is seed 7.")
+}
+
 test "a bare name takes the latest moves" {
   var session = Session.new(7)
   expect session.reply(each("name tuck", "do")) == no_latest
