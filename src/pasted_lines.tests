@@ -32,6 +32,18 @@ test "commands and mistakes are read with other spaces, but a zero-width one is 
   expect session.respond("undo")[0] == "Took back flop waggle' tuck waggle flop'."
 }
 
+test "an opening quote means backwards, and is printed back straight" {
+  var session = Session.new(7)
+  expect session.respond("try jig‘")[0] == "It moves arms 2>7>6>3>2, then turns cuff 7."
+  expect shown(edit session, "jig‘2 flop2‘") == "#6# #3# 5 #8# #2# 4 #1# 7"
+  expect session.respond("undo")[0] == "Took back jig2' flop2'."
+  expect session.respond("name tuck = flop jig flop‘ jig’").has("  tuck = flop jig flop' jig'")
+  expect session.respond("jig‘’") == [not_a_move("jig''")]
+  expect session.respond("name a‘ = jig")
+    == [`"a'" can't name a trick. Use a to z and hyphens, and not a command.`]
+  expect session.respond("jig´") == [not_a_move("jig´")]
+}
+
 // Unicode's White_Space property, written out so that it doesn't depend on the library's list.
 const white_space = "\t\n\u{b}\u{c}\r \u{85}\u{a0}\u{1680}\u{2000}\u{2001}\u{2002}\u{2003}\u{2004}"
   + "\u{2005}\u{2006}\u{2007}\u{2008}\u{2009}\u{200a}\u{2028}\u{2029}\u{202f}\u{205f}\u{3000}"
