@@ -48,6 +48,8 @@ test "an opening quote means backwards, and is printed back straight" {
 const white_space = "\t\n\u{b}\u{c}\r \u{85}\u{a0}\u{1680}\u{2000}\u{2001}\u{2002}\u{2003}\u{2004}"
   + "\u{2005}\u{2006}\u{2007}\u{2008}\u{2009}\u{200a}\u{2028}\u{2029}\u{202f}\u{205f}\u{3000}"
 
+const backwards_marks: List<Char> = ['\'', '’', '‘']
+
 // Every command, and every kind of mistake in reading one, for seed 7.
 const plain_lines: List<Text> = [
   "",
@@ -80,11 +82,16 @@ const plain_lines: List<Text> = [
   "muddle 1 1 4 3 6 5 8 7",
 ]
 
-// Puts one to three of any white space in place of each space, and up to two at each end.
+// Puts one to three of any white space in place of each space, and up to two at each end. Each mark
+// for backwards becomes any of the three.
 fn pasted(line: Str, edit rng: random.Rng) -> Text {
   var text = random_gap(0, edit rng)
   for char in line.chars {
-    if char == ' ' { text += random_gap(1, edit rng) } else { text.push_char(char) }
+    match char {
+      ' ' => text += random_gap(1, edit rng)
+      '\'' => text.push_char(backwards_marks[rng.below(backwards_marks.size)])
+      else => text.push_char(char)
+    }
   }
 
   text + random_gap(0, edit rng)
@@ -110,5 +117,14 @@ test "of the first 65,536 characters, just white space separates words" {
     char = Char.of(u32(code)) else continue
     asked = command.parse("teach{char}2") catch _ { none }
     expect (asked == Command.teach(1)) == white_space.contains("{char}")
+  }
+}
+
+test "of the first 65,536 characters, just the three marks mean backwards" {
+  backwards = command.parse("jig'")
+  for code in 0..=0xffff {
+    char = Char.of(u32(code)) else continue
+    asked = command.parse("jig{char}") catch _ { none }
+    expect (asked == backwards) == backwards_marks.has(char)
   }
 }
