@@ -21,7 +21,8 @@ None.
     it.
 13. Typing a muddle never changes my wriggles or tricks, or the muddles that a bare `muddle` goes on
     to give.
-14. A line gets the same reply, and has the same effect, whichever white space separates its words.
+14. A line gets the same reply, and has the same effect, whichever white space separates its words
+    and whichever of `'`, `’` and `‘` it uses.
 15. When I'm told to swap two arms, the muddle with just those two swapped is taken, whether the `#`
     marks move with the arms or stay in place. The refusal itself changes nothing.
 16. Starting with the seed that `look` shows deals the same wriggles and the same first muddle.
@@ -65,8 +66,8 @@ None.
   command. On any line, `=` is a word of its own, with or without spaces.
 - A line ends only at LF or CR LF. Other white space, even U+0085 or U+2028, is just a space, and a
   line of nothing else is blank.
-- The mark for backwards may be curly, and may come before the count or after it. `do MOVES` is the
-  same as `MOVES`.
+- The mark for backwards is `'`, `’` or `‘`, and is always printed back as `'`. It may come before
+  the count or after it. `do MOVES` is the same as `MOVES`.
 - A name that's in use has to be forgotten before it's given again, and a trick can't be forgotten
   while another is written in terms of it.
 - A bare `do` or `name NAME` means the moves that were last tried, taught, aimed or done.

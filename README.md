@@ -41,9 +41,10 @@ About a third of seeds deal wriggles that can undo only half of all muddles, and
 refused. The refusal names two arms to swap, which works whether you move their `#` marks or leave
 them in place. To race a friend on the very same muddle, use their seed too.
 
-You can paste a line from a chat. Whatever Unicode counts as white space, such as a no-break space,
-works as an ordinary space. Any other character is part of its word, even one that you can't see,
-such as the zero-width space U+200B. So if a pasted line looks right and is refused, type it afresh.
+You can paste a line from a chat. The curly marks `’` and `‘` work as `'`, and whatever Unicode
+counts as white space, such as a no-break space, works as an ordinary space. A character that isn't
+white space is part of its word, even one that you can't see, such as the zero-width U+200B. So if a
+pasted line looks right and is refused, type it afresh.
 
 ## What's proved
 

@@ -45,8 +45,8 @@ pub data RepeatedArm {}
 
 // A line that doesn't begin with a verb is a sequence to play. A blank line asks for nothing.
 pub fn parse(typed: Str) -> Command? {
-  // Some keyboards curl an apostrophe.
-  line = typed.lower_ascii().replace("’", "'").replace("=", " = ")
+  // Some keyboards curl an apostrophe, one way or the other.
+  line = typed.lower_ascii().replace("’", "'").replace("‘", "'").replace("=", " = ")
   words = unicode.words(line)
   first = try words.first()
   verb = Verb.from_name(first) else return :play(moves_in(words))
