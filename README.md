@@ -70,8 +70,12 @@ Muddles:
 - Your three or four wriggles can always dress the octopus, from any muddle and after any moves.
 - A typed muddle is taken if it's all wrong in that way and your wriggles can undo it, however many
   moves that needs. Any other is refused.
-- Once it's taken, each arm and cuff is as you gave it, and there's nothing to undo. Your wriggles,
-  tricks and latest moves stay, and so do the muddles that a bare `muddle` goes on to give.
+- When a refusal names two arms, the muddle with just those two swapped is taken, whether the marks
+  move or stay, and no earlier pair of sleeves would do. That's checked on every such refusal, by
+  trying the swaps. That there always is one that works is only tested.
+- Once a typed muddle is taken, each arm and cuff is as you gave it, and there's nothing to undo.
+  Your wriggles, tricks and latest moves stay, and so do the muddles that a bare `muddle` goes on to
+  give.
 
 Lessons:
 
@@ -93,6 +97,7 @@ Other commands:
 - `try`, `teach`, `aim`, `look` and `help` don't move the octopus, or change your tricks.
 - `undo` takes back the last line of moves, and `restart` goes back to the muddle that you were
   given or typed. Both keep your tricks.
+- No command changes the game's seed. That `look` shows it is only tested.
 - A line that's refused changes nothing. So after a refused `teach` or `aim`, `do` still plays the
   moves from before it.
 - Once a command has been read, it's refused only if it:
@@ -110,6 +115,8 @@ The compiler also checks that a game uses no clock or chance beyond its seed.
   and counts of moves are printed truthfully. That includes what a summary says about repeats, and
   about the sleeves that it would fix or spoil. Whole games are checked against a pencil-and-paper
   model that knows only what's on the screen.
+- That a line means the same with any white space and any of the three marks for backwards.
+- That the seed that `look` shows deals the same wriggles and first muddle again.
 - Which reason a refused `aim` or `muddle` gives, and that tricks are listed from the oldest.
 - That a dealt wriggle is one ring of three to five arms, that the hand follows the other rules in
   NOTES.md, and that a seed deals the same puzzle from one release to the next.
@@ -122,5 +129,5 @@ The compiler also checks that a game uses no clock or chance beyond its seed.
 - What aiming costs. With a hundred of the costliest tricks, a reply takes under 0.05 s, even if
   it's a refusal. Tests hold that to a budget too.
 - What a typed muddle costs. It usually takes a few milliseconds, whatever your tricks, and the
-  slowest that we saw in 900,000 seeds took about 0.2 s. Tests hold that hand, and random ones, to
-  budgets.
+  slowest that we saw in 900,000 seeds took about 0.2 s. So did the slowest advice on what to swap,
+  in a million seeds. Tests hold those hands, and random ones, to budgets.
