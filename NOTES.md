@@ -6,26 +6,26 @@ None.
 ## Rules that must always hold
 1. Every sleeve always holds exactly one arm.
 2. A trick that I name does precisely what its wriggles do, performed in order.
-3. Every muddle, given or typed, can be reached, and so undone, by the wriggles that I was dealt.
-4. A muddle has every arm in the wrong sleeve, and some sleeves inside out.
-5. Whenever I ask `teach`, I'm taught a trick that fixes the sleeve and keeps all those that I've
-   done.
-6. A summary tells the truth about a sequence, and asking for one doesn't move the octopus.
-7. The same seed deals the same puzzle.
-8. A line that's refused changes nothing, and `undo` and `restart` take me back to where I was.
-9. An aimed lesson is always a set-up of wriggles, one move of the trick and that set-up put back,
-   and doing it straight away fixes its sleeve and keeps every sleeve that was done.
-10. No shorter set-up would do, and I'm told that no set-up can do it only when none can.
-11. Aiming never moves the octopus or changes my tricks, and a refused `aim` changes nothing at all.
-12. Once a typed muddle is taken, the octopus is exactly as I typed it, and `restart` goes back to
-    it.
-13. Typing a muddle never changes my wriggles or tricks, or the muddles that a bare `muddle` goes on
-    to give.
-14. A line gets the same reply, and has the same effect, whichever white space separates its words
-    and whichever of `'`, `’` and `‘` it uses.
-15. When I'm told to swap two arms, the muddle with just those two swapped is taken, whether the `#`
-    marks move with the arms or stay in place. The refusal itself changes nothing.
-16. Starting with the seed that `look` shows deals the same wriggles and the same first muddle.
+3. Every muddle, given or typed, has every arm in the wrong sleeve and some sleeves inside out. It
+   can be reached, and so undone, by the wriggles that I was dealt.
+4. The same seed deals the same puzzle, and `look` shows that seed. Starting with it deals the same
+   wriggles and the same first muddle.
+5. A line that's refused changes nothing at all.
+6. A line gets the same reply, and has the same effect, whichever white space separates its words
+   and whichever of `'`, `’` and `‘` it uses.
+7. `undo` takes me back to where I was, and `restart` to the muddle that I was given or typed.
+8. A summary tells the truth about a sequence.
+9. Asking for a summary or an aim never moves the octopus or changes my tricks.
+10. Whenever I ask `teach`, I'm taught a trick that fixes the sleeve and keeps all those that I've
+    done.
+11. An aimed lesson is always a set-up of wriggles, one move of the trick and that set-up put back,
+    and doing it straight away fixes its sleeve and keeps every sleeve that was done.
+12. No shorter set-up of wriggles would do, and I'm told that no set-up can do it only when no
+    set-up of wriggles can.
+13. Once a typed muddle is taken, the octopus is exactly as I typed it. Typing one never changes my
+    wriggles or tricks, or the muddles that a bare `muddle` goes on to give.
+14. When I'm told to swap two arms, the muddle with just those two swapped is taken, whether the `#`
+    marks move with the arms or stay in place.
 
 ## Other rules that a player would notice
 - A sleeve is done when it holds its own arm and is the right way out.
