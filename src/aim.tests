@@ -1,4 +1,5 @@
 import ./arrangement { Arrangement, all_sleeves }
+import ./samples { name_tuck_and_fold }
 
 fn game_after(sequence: Str) -> Game {
   var game = Game.new(7)
@@ -115,9 +116,8 @@ test "a plain search of short set-ups has the same preferences" (
     if lesson.easiest(game) is some(taught) { game.play(taught.moves) }
   }
 
-  [a, b, c, ..] = game.known.names() else panic("three wriggles are dealt")
-  game.define("tuck", notation.parse("{a} {b} {a}' {b}'"))
-  game.define("fold", notation.parse("{c}2 tuck'"))
+  name_tuck_and_fold(edit game)
   expect_best(game, none, ["tuck", "fold"], sleeve)
-  expect_best(game, c, [c], sleeve)
+  wriggle = game.known.dealt[2].name
+  expect_best(game, wriggle, [wriggle], sleeve)
 }

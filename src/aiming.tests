@@ -1,19 +1,12 @@
 // Whole conversations about `aim`, with seed 7.
+import ./screen { reply, session_after, solution_of_seed_7 }
 import ./session { Session }
 
 const name_tuck = "name tuck = flop jig flop' jig'"
 const name_swap = "name swap = flop zip'"
 
-fn session_after(lines: [Str]) -> Session {
-  var session = Session.new(7)
-  for line in lines { _ = session.respond(line) }
-  session
-}
-
-fn reply(edit session: Session, line: Str) -> Text { session.respond(line).join("\n") }
-
 test "an aimed lesson is done as one line of moves, and undone as one" {
-  var session = session_after([name_tuck])
+  var session = session_after(7, [name_tuck])
   expect reply(edit session, "aim tuck 8") == """
     To fix sleeve 8:
       set up:   flop waggle'
@@ -44,7 +37,7 @@ test "an aimed lesson is done as one line of moves, and undone as one" {
 }
 
 test "with no set-up, only the trick is shown" {
-  var session = session_after([name_tuck, name_swap, "zip4' waggle3'"])
+  var session = session_after(7, [name_tuck, name_swap, "zip4' waggle3'"])
   expect reply(edit session, "aim swap") == """
     To fix sleeve 8 and keep sleeves 2 and 3:
       trick:    swap2
@@ -63,7 +56,7 @@ test "with no set-up, only the trick is shown" {
 }
 
 test "with no name, the trick with the shortest set-up is chosen" {
-  var session = session_after([name_tuck, name_swap, "zip4' waggle3' jig2' flop' jig2"])
+  var session = session_after(7, [name_tuck, name_swap, "zip4' waggle3' jig2' flop' jig2"])
   expect reply(edit session, "aim") == """
     To fix sleeve 4 and keep sleeves 1, 2 and 3:
       set up:   waggle'
@@ -111,7 +104,7 @@ test "with no name, the trick with the shortest set-up is chosen" {
 }
 
 test "an aim that no set-up can do leaves the last lesson ready" {
-  var session = session_after([name_tuck, name_swap, "zip4' waggle3'"])
+  var session = session_after(7, [name_tuck, name_swap, "zip4' waggle3'"])
   expect reply(edit session, "aim tuck 6") == """
     To fix sleeve 6 and keep sleeves 2 and 3:
       set up:   jig
@@ -137,7 +130,7 @@ test "an aim that no set-up can do leaves the last lesson ready" {
 
 test "aimed tricks finish a muddle" {
   var session =
-    session_after([name_tuck, name_swap, "zip4' waggle3' jig2' flop' jig2 zip' tuck swap"])
+    session_after(7, [name_tuck, name_swap, "zip4' waggle3' jig2' flop' jig2 zip' tuck swap"])
   expect reply(edit session, "aim swap 7") == """
     To fix sleeve 7 and keep sleeves 1, 2, 3, 5 and 8:
       set up:   jig' waggle'
@@ -192,7 +185,7 @@ test "aimed tricks finish a muddle" {
 }
 
 test "an aimed lesson is named and forgotten like any latest moves" {
-  var session = session_after([name_tuck])
+  var session = session_after(7, [name_tuck])
   expect reply(edit session, "aim tuck 4") == """
     To fix sleeve 4:
       set up:   waggle'
@@ -219,7 +212,7 @@ test "an aimed lesson is named and forgotten like any latest moves" {
 }
 
 test "refusals come in order, and a wriggle can be aimed by name" {
-  var session = session_after(["zip4' waggle3'"])
+  var session = session_after(7, ["zip4' waggle3'"])
   expect reply(edit session, "aim") == "There are no tricks to aim yet. Name one first."
   expect reply(edit session, "aim 1") == "There are no tricks to aim yet. Name one first."
   expect reply(edit session, "aim 2") == "Sleeve 2 is already done."
@@ -255,7 +248,7 @@ test "a move that's the same both ways is set up forwards, and put back backward
 }
 
 test "a won game is reported after an unknown name, and before the lack of tricks" {
-  var session = session_after(["jig' jig' waggle flop' waggle jig jig flop' zip"])
+  var session = session_after(7, [solution_of_seed_7])
   expect reply(edit session, "aim hop") == `The octopus doesn't know "hop". Type "look" or "help".`
   expect reply(edit session, each("aim", "aim jig"))
     == `Every sleeve is done. Type "muddle" for more.`

@@ -60,7 +60,7 @@ const way_to_hard_cuff = """
 
 // Names thirty tricks that all leave out some of the wriggles. These are the costly kind, since
 // they give the search more moves to try, and may not bring its goal any nearer.
-fn name_tricks(edit game: Game, seed: Int) {
+fn name_costly_tricks(edit game: Game, seed: Int) {
   var rng = random.new(seed), name = "trick"
   wriggles = rng.sample(game.known.dealt, rng.between(2, game.known.dealt.size - 1))
   for _ in 0..30 {
@@ -79,7 +79,7 @@ test "no tricks make a hard lesson slow or large" (tricks_seed: Int) {
   (seed, way, longest) = each((1833, way_to_hard_swap, 12), (8181, way_to_hard_cuff, 18))
   var game = Game.new(seed)
   game.play(notation.parse(way))
-  name_tricks(edit game, tricks_seed)
+  name_costly_tricks(edit game, tricks_seed)
   taught = tasks.isolated(limits: lesson_limits, () => lesson.easiest(game))
   expect taught is some(found) and found.kept.size >= 6 and found.moves.size <= longest
 }
@@ -91,7 +91,7 @@ test "no hand, tricks or order of sleeves make a lesson slow or large" (
 ) {
   set_time_limit(120s)
   var game = Game.new(seed), order = copy all_sleeves[..], rng = random.new(order_seed)
-  name_tricks(edit game, tricks_seed)
+  name_costly_tricks(edit game, tricks_seed)
   rng.shuffle(edit order)
   for sleeve in order {
     game.play(tasks.isolated(limits: lesson_limits, () => lesson.for_sleeve(game, sleeve)).moves)
@@ -126,7 +126,7 @@ test "a hundred of the costliest tricks are aimed or refused within a budget" {
 test "no hand or tricks make an aim slow or large" (seed: Int, tricks_seed: Int) {
   set_time_limit(120s)
   var game = Game.new(seed)
-  name_tricks(edit game, tricks_seed)
+  name_costly_tricks(edit game, tricks_seed)
   for sleeve in all_sleeves {
     _ = can_aim_within_budget(game)
     game.play(lesson.for_sleeve(game, sleeve).moves)

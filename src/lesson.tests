@@ -1,5 +1,5 @@
 import random
-import ./samples
+import ./samples { effect_of, name_tuck_and_fold }
 
 // Plays the lesson, and checks its promise against what was done beforehand.
 fn take_lesson(edit game: Game, lesson: Lesson) {
@@ -45,11 +45,13 @@ fn places(position: Arrangement, arms: [Sleeve]) -> List<(Sleeve, Bool)> {
 }
 
 // What any one word can do. No effect on eight sleeves takes more than 30 repeats to come round.
-fn one_word_effects(known: Book, names: [Text]) -> List<Arrangement> {
+fn one_word_effects(known: Book) -> List<Arrangement> {
   var effects = Set<Arrangement>()
-  for name in names {
+
+  // This doesn't ask Book.names, which the lessons rely on.
+  for name in known.dealt.map(wriggle => wriggle.name) + known.tricks.keys() {
     for times in 1..=30 {
-      for mark in ["", "'"] { effects.add(samples.effect_of(known, "{name}{times}{mark}")) }
+      for mark in ["", "'"] { effects.add(effect_of(known, "{name}{times}{mark}")) }
     }
   }
 
@@ -72,15 +74,6 @@ fn can_fix_within(limit: Int, start: Arrangement, effects: [Arrangement], goal: 
   seen.has(places(dressed(), goal))
 }
 
-// Names two tricks, one made of the other, and returns all the names that can be typed.
-fn name_tricks(edit game: Game) -> List<Text> {
-  wriggles = game.known.dealt.map(wriggle => wriggle.name)
-  [a, b, c, ..] = wriggles else panic("three wriggles are dealt")
-  game.define("tuck", notation.parse("{a} {b} {a}' {b}'"))
-  game.define("fold", notation.parse("{c}2 tuck'"))
-  wriggles + ["tuck", "fold"]
-}
-
 fn shortest_lesson(game: Game, effects: [Arrangement], sleeve: Sleeve) -> Lesson {
   lesson = for_sleeve(game, sleeve)
   goal = game.position.effect.done_sleeves() + [sleeve]
@@ -90,8 +83,8 @@ fn shortest_lesson(game: Game, effects: [Arrangement], sleeve: Sleeve) -> Lesson
 
 test "a plain search can't beat the first lessons of a real hand" (seed: Int, order: [Sleeve; 3]) {
   var game = Game.new(seed)
-  names = name_tricks(edit game)
-  effects = one_word_effects(game.known, names)
+  name_tuck_and_fold(edit game)
+  effects = one_word_effects(game.known)
   for sleeve in order {
     done = game.position.effect.done_sleeves()
     if done.has(sleeve) or done.size > 2 { continue }  // A plain search of more arms is too slow.
@@ -102,8 +95,9 @@ test "a plain search can't beat the first lessons of a real hand" (seed: Int, or
 test "a plain search can't beat the lessons for a nearly dressed octopus" {
   var game = Game.new(each(7, 12))
   while easiest(game) is some(lesson) { take_lesson(edit game, lesson) }
-  names = name_tricks(edit game)
-  effects = one_word_effects(game.known, names)
+  name_tuck_and_fold(edit game)
+  effects = one_word_effects(game.known)
+  names = game.known.dealt.map(wriggle => wriggle.name)
   slip =
     each("fold3'", "{names[0]}2 tuck", "{names[1]}' tuck2 {names[1]}", "tuck {names[2]}3 fold'")
   game.play(notation.parse(slip))

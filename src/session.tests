@@ -1,11 +1,7 @@
 // Most of these play seed 7, whose opening screen is in main.tests.
-
-// This was found by another program, from what the opening screen shows.
-const solution = "jig' jig' waggle flop' waggle jig jig flop' zip"
+import ./screen { reply, session_after, solution_of_seed_7 }
 
 const no_latest = "There are no moves to go by yet. Try some first."
-
-fn Session.reply(edit self, line: Str) -> Text { @respond(line).join("\n") }
 
 test "a move shows the sleeves, and undo takes it back" {
   var session = Session.new(7)
@@ -16,13 +12,12 @@ test "a move shows the sleeves, and undo takes it back" {
   ]
   expect session.respond("undo")[0] == "Took back jig."
   expect session.respond("look") == Session.new(7).respond("look")
-  expect session.reply("undo") == "There's nothing to undo."
+  expect reply(edit session, "undo") == "There's nothing to undo."
 }
 
 test "restart returns to the same muddle, and muddle makes a new one" {
-  var session = Session.new(7)
-  start = session.respond("look")
-  for line in ["jig", "zip2", "restart"] { _ = session.respond(line) }
+  start = Session.new(7).respond("look")
+  var session = session_after(7, ["jig", "zip2", "restart"])
   expect session.respond("look") == start
   _ = session.respond("muddle")
   expect session.respond("look") != start
@@ -30,25 +25,22 @@ test "restart returns to the same muddle, and muddle makes a new one" {
 
 test "dressing the octopus wins" {
   var session = Session.new(7)
-  expect session.reply(solution).contains("Eight sleeves, all right! You did it in 9 moves.")
-  expect not session.reply("jig jig'").contains("all right")
+  expect reply(edit session, solution_of_seed_7)
+    .contains("Eight sleeves, all right! You did it in 9 moves.")
+  expect not reply(edit session, "jig jig'").contains("all right")
 }
 
 test "a refused line says why, and none of it is played" {
   var session = Session.new(7)
-  expect session.reply("jig hop") == `The octopus doesn't know "hop". Type "look" or "help".`
-  expect session.reply("jig 2\u{1b}")
+  expect reply(edit session, "jig hop") == `The octopus doesn't know "hop". Type "look" or "help".`
+  expect reply(edit session, "jig 2\u{1b}")
     == "\"2\u{fffd}\" isn't a move. Write a name, then a count or ' if you like."
-  expect session.reply("undo 3") == `Write that as "undo".`
+  expect reply(edit session, "undo 3") == `Write that as "undo".`
   expect session.respond("look") == Session.new(7).respond("look")
 }
 
 test "each kind of mistake has its reason, and leaves the game and the latest moves alone" {
-  var session = Session.new(7)
-  for line in ["name tuck = jig", "name fold = tuck2", "jig", "try fold zip"] {
-    _ = session.respond(line)
-  }
-
+  var session = session_after(7, ["name tuck = jig", "name fold = tuck2", "jig", "try fold zip"])
   var untouched = copy session
   (line, reason) = each(
     ("try jig hop", `The octopus doesn't know "hop". Type "look" or "help".`),
@@ -64,7 +56,7 @@ test "each kind of mistake has its reason, and leaves the game and the latest mo
     ("aim tuck 7", "Sleeve 7 is already done."),
     ("quit now", `Write that as "quit".`),
   )
-  expect session.reply(line) == reason and not session.is_over
+  expect reply(edit session, line) == reason and not session.is_over
   for next in ["look", "do", "undo", "undo", "undo"] {
     expect session.respond(next) == untouched.respond(next)
   }
@@ -83,26 +75,23 @@ test "try describes moves without doing them, and do then does them" {
 }
 
 test "a named trick is listed, counts as one move and outlasts the muddle" {
-  var session = Session.new(7)
-  _ = session.respond("name dress = {solution}")
-  expect session.reply("dress").contains("You did it in 1 move.")
+  var session = session_after(7, ["name dress = {solution_of_seed_7}"])
+  expect reply(edit session, "dress").contains("You did it in 1 move.")
   _ = session.respond("muddle")
-  expect session.reply("look").contains("Your tricks:\n  dress = {solution}\n")
+  expect reply(edit session, "look").contains("Your tricks:\n  dress = {solution_of_seed_7}\n")
 }
 
 test "look gives the seed straight after the last wriggle or trick, whatever muddles have come" {
   var session = Session.new(7)
-  expect session.reply("look").ends_with("1>2>5>8>7>1, then turns cuff 2\nThis is seed 7.")
-  for line in ["name tuck = flop jig flop' jig'", "muddle", "muddle 2 #1# 4 3 6 #5# 8 7", "tuck"] {
-    _ = session.respond(line)
-  }
-
-  expect session.reply("look").ends_with("1>2>7>1, then turns cuffs 2 and 7\nThis is seed 7.")
+  expect reply(edit session, "look").ends_with("1>2>5>8>7>1, then turns cuff 2\nThis is seed 7.")
+  lines = ["name tuck = flop jig flop' jig'", "muddle", "muddle 2 #1# 4 3 6 #5# 8 7", "tuck"]
+  session = session_after(7, lines)
+  expect reply(edit session, "look").ends_with("1>2>7>1, then turns cuffs 2 and 7\nThis is seed 7.")
 }
 
 test "a bare name takes the latest moves" {
   var session = Session.new(7)
-  expect session.reply(each("name tuck", "do")) == no_latest
+  expect reply(edit session, each("name tuck", "do")) == no_latest
   _ = session.respond(each("jig4", "try jig4"))
   _ = session.respond("try hop")
   expect session.respond("name tuck") == [
@@ -113,17 +102,12 @@ test "a bare name takes the latest moves" {
 }
 
 test "the latest moves don't outlive a trick that they use" {
-  var session = Session.new(7)
-  for line in ["name tuck = jig", "try tuck", "forget tuck", "name tuck = zip"] {
-    _ = session.respond(line)
-  }
-
-  expect session.reply("do") == no_latest
+  var session = session_after(7, ["name tuck = jig", "try tuck", "forget tuck", "name tuck = zip"])
+  expect reply(edit session, "do") == no_latest
 }
 
 test "a lesson gives its promise and follows the arms, and do then does it" {
-  var session = Session.new(12)
-  _ = session.respond("waggle3")
+  var session = session_after(12, ["waggle3"])
   expect session.respond(each("teach", "teach 3")) == [
     "To fix sleeve 3 and keep sleeve 4:",
     "  zip2 waggle2'",
@@ -135,14 +119,13 @@ test "a lesson gives its promise and follows the arms, and do then does it" {
     "  waggle2'  .    .   *3*  *4*   .    .    .    .",
     `Type "do" to do it, or "name NAME" to keep it as a trick.`,
   ]
-  expect session.reply("do").contains("*3*  *4*")
+  expect reply(edit session, "do").contains("*3*  *4*")
 }
 
 test "there's no lesson for what's already done" {
-  var session = Session.new(7)
-  _ = session.respond(solution)
-  expect session.reply("teach 5") == "Sleeve 5 is already done."
-  expect session.reply("teach") == `Every sleeve is done. Type "muddle" for more.`
+  var session = session_after(7, [solution_of_seed_7])
+  expect reply(edit session, "teach 5") == "Sleeve 5 is already done."
+  expect reply(edit session, "teach") == `Every sleeve is done. Type "muddle" for more.`
 }
 
 test "the help fits a terminal, and names every command" {
@@ -170,5 +153,5 @@ test "the help says that do plays aimed moves, and shows a muddle that can be ty
   expect help_lines.any(line => line.starts_with("  do ") and line.contains("aimed"))
   expect help_lines.any(line => line.starts_with("  muddle [ARMS] "))
   example = help_lines.last_where(line => line.starts_with("  muddle ")) else panic("no example")
-  expect session.reply(example).starts_with("The octopus sneezes.")
+  expect reply(edit session, example).starts_with("The octopus sneezes.")
 }

@@ -1,5 +1,5 @@
 // Whole conversations about `muddle ARMS`.
-import ./screen { shown }
+import ./screen { session_after, shown }
 import ./session { Session }
 
 const in_pairs = "muddle 2 #1# 4 3 6 #5# 8 7"
@@ -33,8 +33,7 @@ test "a typed muddle is played from, and restart goes back to it" {
 }
 
 test "a typed muddle leaves nothing to undo, and keeps the latest moves" {
-  var session = Session.new(7)
-  _ = session.respond("flop jig")
+  var session = session_after(7, ["flop jig"])
   expect shown(edit session, in_pairs) == "2 #1# 4 3 6 #5# 8 7"
   expect session.respond("undo") == ["There's nothing to undo."]
   expect shown(edit session, "do") == "#7# #8# #2# 3 #1# 4 #5# 6"
@@ -42,8 +41,7 @@ test "a typed muddle leaves nothing to undo, and keeps the latest moves" {
 }
 
 test "a typed muddle keeps the tricks, counts moves afresh and can follow a win" {
-  var session = Session.new(7)
-  for line in ["name tuck = flop jig flop' jig'", "zip jig2"] { _ = session.respond(line) }
+  var session = session_after(7, ["name tuck = flop jig flop' jig'", "zip jig2"])
   expect shown(edit session, "muddle #5# #4# 8 #3# 6 7 #2# #1#") == "#5# #4# 8 #3# 6 7 #2# #1#"
   expect shown(edit session, "tuck") == "#2# 5 8 #3# 6 7 4 #1#"
   expect session.respond("flop waggle").has("Eight sleeves, all right! You did it in 3 moves.")
@@ -68,8 +66,7 @@ test "as many as six sleeves, or as few as two, may be inside out" {
 }
 
 test "a muddle is refused for its first slip, and changes nothing" {
-  var session = Session.new(7)
-  _ = session.respond("jig")
+  var session = session_after(7, ["jig"])
   (arms, reason) = each(
     ("3", bad_arms),
     ("2 #1# 4 3 6 #5# 8", bad_arms),
@@ -90,8 +87,7 @@ test "a muddle is refused for its first slip, and changes nothing" {
 
 // Seed 12 deals only rings of three and five, and no sequence of those just swaps two arms.
 test "a muddle that the wriggles can't undo is refused, once it has no other slip" {
-  var session = Session.new(12)
-  _ = session.respond("waggle3")
+  var session = session_after(12, ["waggle3"])
   var untouched = copy session
   expect session.respond("muddle 2 #3# 4 5 6 7 8 1") == [not_all_wrong]
   expect session.respond("muddle 2 #3# 4 5 6 #7# 8 1") == [try_swapping(2, 4)]
