@@ -1,4 +1,5 @@
-// Keeps watch on the work that lessons take. test/hard_hands.sh does the same for their memory.
+// Holds lessons, aims, typed muddles and the advice on what to swap to budgets of work and memory.
+// test/budgets.sh measures the same jobs in the built program.
 import random
 import tasks
 import ./aim { Request }

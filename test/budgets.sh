@@ -1,6 +1,7 @@
 #!/bin/sh
-# Has the built program, $PROGRAM, teach whole games, and checks the memory and CPU time they take.
-# The time allowed is loose, since machines differ. src/hard_hands.tests counts the work closely.
+# Checks the memory and CPU time that the built program, $PROGRAM, takes for lessons, aims, typed
+# muddles and the advice on what to swap. Each game is played to a win.
+# The time allowed is loose, since machines differ. src/budgets.tests counts the work closely.
 set -eu
 
 if ! command time -f '%M' -o usage true 2> /dev/null; then
@@ -10,8 +11,8 @@ fi
 
 for _ in 1 2 3 4 5 6 7 8; do printf 'teach\ndo\n'; done > lessons
 
-# usage: expect_taught SEED MEGABYTES SECONDS < LINES
-expect_taught() {
+# usage: expect_won_within SEED MEGABYTES SECONDS < LINES
+expect_won_within() {
   command time -f '%M %U' -o usage "$PROGRAM" --seed "$1" > out
   grep -qF 'Eight sleeves, all right!' out || { echo "seed $1 wasn't won"; exit 1; }
   read -r kilobytes seconds < usage
@@ -22,9 +23,9 @@ expect_taught() {
   fi
 }
 
-expect_taught 7 32 1 < lessons
-expect_taught 1833 32 2 < lessons
-expect_taught 8181 32 2 < lessons  # This takes about 11 MB and 0.05 s.
+expect_won_within 7 32 1 < lessons
+expect_won_within 1833 32 2 < lessons
+expect_won_within 8181 32 2 < lessons  # This takes about 11 MB and 0.05 s.
 
 # Just two arms are left to swap, which takes twelve moves. Then come a thousand tricks that don't
 # help, each made of the two before it.
@@ -36,7 +37,7 @@ expect_taught 8181 32 2 < lessons  # This takes about 11 MB and 0.05 s.
   ' | tr '0-9' 'a-j'
   printf 'teach\ndo\n'
 } > lines
-expect_taught 1833 32 30 < lines  # This takes about 7 MB and 2 s.
+expect_won_within 1833 32 30 < lines  # This takes about 7 MB and 2 s.
 [ "$(grep -c 'has learned a trick' out)" = 1002 ]
 
 # A hundred tricks that each have the most different moves are aimed at every stage of a game. Each
@@ -45,7 +46,7 @@ expect_taught 1833 32 30 < lines  # This takes about 7 MB and 2 s.
   seq 100 | awk '{ print "name t" $1 " = waggle zip" }' | tr '0-9' 'a-j'
   for _ in 1 2 3 4 5 6 7 8; do printf 'aim\nteach\ndo\n'; done
 } > lines
-expect_taught 7 32 1 < lines  # This takes about 2 MB and 0.1 s.
+expect_won_within 7 32 1 < lines  # This takes about 2 MB and 0.1 s.
 grep -qF '  set up:' out
 grep -qF 'No set-up can do that' out
 
@@ -57,11 +58,11 @@ grep -qF 'No set-up can do that' out
   echo 'muddle 2 #1# 4 3 6 #5# 8 7'
   cat lessons
 } > lines
-expect_taught 12 32 1 < lines
+expect_won_within 12 32 1 < lines
 [ "$(grep -c "can't undo that muddle. Try swapping arms 2 and 4." out)" = 20 ]
 grep -qF 'The octopus sneezes' out
 
 # The slowest advice that we know of, and then the game that it left alone.
 { echo 'muddle 8 4 5 7 #1# 3 #6# 2'; cat lessons; } > lines
-expect_taught 523949 32 1 < lines
+expect_won_within 523949 32 1 < lines
 grep -qF 'Try swapping arms 8 and 4.' out
