@@ -75,3 +75,21 @@ test "a seed has to be a whole number" with scenarios {
     expect result.exit_code == 2 and result.stdout == "" and result.stderr.contains("--seed")
   })
 }
+
+// A transcript begins with the command. Lines that follow "> " are typed, and the rest are printed.
+fn expect_as_shown(transcript: [Str], line_end: Str, last_line_end: Str) {
+  options = transcript[0].trim_prefix("$ tmp/main ")
+  input = transcript.filter_map(line => line.strip_prefix("> ")).join(line_end) + last_line_end
+  printed = transcript[1..].filter(line => not line.starts_with("> "))
+  with_game(() => {
+    expect run_command(options, input: input) == CommandResult { stdout: printed.join("\n") + "\n" }
+  })
+}
+
+const transcripts = embed "transcripts/"
+
+test "each transcript runs as shown, however its lines end" with scenarios {
+  (_, bytes) = each(transcripts)
+  transcript = bytes.utf8() else panic("a transcript is text")
+  expect_as_shown(transcript.lines(), each("\n", "\r\n"), each("\n", ""))
+}
