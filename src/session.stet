@@ -1,4 +1,6 @@
 // The conversation with the player: a line comes in, and lines go out.
+part session_spec, session_proofs
+
 import printf
 import ./aim { Aim, Request }
 import ./arrangement { Sleeve, all_sleeves, dressed }
@@ -27,117 +29,6 @@ pub type Session {
 type Refusal = no_latest | nothing_to_undo | already_done(Sleeve) | all_done | no_tricks | no_set_up
 
 const lesson_hint = "Type \"do\" to do it, or \"name NAME\" to keep it as a trick."
-
-spec fn Session.accepts(self, asked: Command) -> Bool {
-  match asked {
-    :play(moves) | :summarize(moves) => @game.known.knows_all(moves)
-    :play_latest => @latest is not none
-    :define(name, moves) => @game.known.can_define(name, moves)
-    :define_latest(name) => @latest is not none and not @game.known.knows(name)
-    :forget(name) => @game.known.can_forget(name)
-    :teach(some(sleeve)) => not @game.position.effect.is_done(sleeve)
-    :teach(none) => not @game.is_won()
-    :aim(request) => aim.is_possible(@game, request)
-    :undo => not @game.turns.is_empty()
-    :muddle_as(typed) => @game.can_muddle_as(typed)
-    :look | :restart | :muddle | :help | :quit => true
-  }
-}
-
-// What each command does, if it's accepted.
-spec fn Session.has_obeyed(self, earlier: Session, asked: Command) -> Bool {
-  game = earlier.game
-  keeps_latest = @latest == earlier.latest
-  @is_over == (earlier.is_over or asked is :quit) and match asked {
-    :play(moves) => @game.has_played(game, moves) and @latest == moves
-    :play_latest => earlier.latest is some(moves) and @game.has_played(game, moves) and keeps_latest
-    :summarize(moves) => identical(@game, game) and @latest == moves
-    :define(name, moves) => @has_named(earlier, name, moves)
-    :define_latest(name) => earlier.latest is some(moves) and @has_named(earlier, name, moves)
-    :forget(name) => @has_forgotten(earlier, name)
-    :teach(wanted) => identical(@game, game) and @has_lesson_ready(wanted)
-    :aim(request) => identical(@game, game) and @has_aim_ready(request)
-    :undo => @game.has_undone(game) and keeps_latest
-    :restart => @game.has_restarted(game) and keeps_latest
-    :muddle => @game.has_new_muddle(game) and keeps_latest
-    :muddle_as(typed) => @game.has_typed_muddle(game, typed) and keeps_latest
-    :look | :help | :quit => identical(@game, game) and keeps_latest
-  }
-}
-
-spec fn Session.has_named(self, earlier: Session, name: Str, moves: [Move]) -> Bool {
-  @game.known.has_learned(earlier.game.known, name, moves)
-    and @game.differs_only_in_book(earlier.game)
-    and @latest == earlier.latest
-}
-
-spec fn Session.has_forgotten(self, earlier: Session, name: Str) -> Bool {
-  was_used = earlier.latest is some(moves) and any move in moves { move.name == name }
-  @game.known.has_forgotten(earlier.game.known, name)
-    and @game.differs_only_in_book(earlier.game)
-    and if was_used { @latest is none } else { @latest == earlier.latest }
-}
-
-// The latest moves are the shortest lesson for the sleeve that was wanted, or else for the easiest.
-spec fn Session.has_lesson_ready(self, wanted: Sleeve?) -> Bool {
-  @latest is some(moves) and any sleeve in all_sleeves {
-    lesson.teaches(@game, moves, sleeve)
-      and lesson.is_shortest(@game, moves, sleeve)
-      and if wanted is none { lesson.is_easiest(@game, moves, sleeve) } else { wanted == sleeve }
-  }
-}
-
-// The latest moves are the three parts of the best aim.
-spec fn Session.has_aim_ready(self, asked: Request) -> Bool {
-  @latest is some(moves)
-    and any aimed: Aim { aimed.is_best(@game, asked) and moves == aimed.sequence() }
-}
-
-// From the player's side: "teach" and then "do" spoils nothing, and fixes what was asked for.
-pub proof fn do_keeps_the_promise(asked: Session, wanted: Sleeve?, taught: Session, done: Session) {
-  require taught.has_obeyed(asked, :teach(wanted))
-  require done.has_obeyed(taught, :play_latest)
-
-  spec before = asked.game.position.effect
-  spec after = done.game.position.effect
-  claim taught.accepts(:play_latest)
-  claim every sleeve in all_sleeves {
-    if before.is_done(sleeve) { after.is_done(sleeve) }
-  }
-
-  claim any sleeve in all_sleeves { after.is_done(sleeve) and not before.is_done(sleeve) }
-  claim if wanted is some(sleeve) { after.is_done(sleeve) }
-}
-
-// The same goes for "aim" and then "do", which leave the player's tricks alone too.
-pub proof fn do_hits_the_aim(asked: Session, request: Request, aimed: Session, done: Session) {
-  require aimed.has_obeyed(asked, :aim(request))
-  require done.has_obeyed(aimed, :play_latest)
-
-  spec before = asked.game.position.effect
-  spec after = done.game.position.effect
-  claim aimed.accepts(:play_latest) and identical(done.game.known, asked.game.known)
-  claim every sleeve in all_sleeves {
-    if before.is_done(sleeve) { after.is_done(sleeve) }
-  }
-
-  claim any sleeve in all_sleeves { after.is_done(sleeve) and not before.is_done(sleeve) }
-  claim if request.sleeve is some(sleeve) { after.is_done(sleeve) }
-}
-
-// A typed muddle is where "restart" leads, and only another muddle changes that.
-pub proof fn restart_returns_to_what_was_typed(before: Session, asked: Command, after: Session) {
-  require after.has_obeyed(before, asked)
-
-  spec start = after.game.start().effect
-  claim match asked {
-    :muddle_as(typed) => after.game.position.effect == typed and start == typed
-    :muddle => true
-    else => start == before.game.start().effect
-  }
-
-  claim if asked is :restart { after.game.position.effect == start }
-}
 
 // This and `respond` can't use the clock or chance, so a seed and the lines typed decide the game.
 pub fn Session.new(seed: Int) -> Session uses nothing { Session { seed, game: Game.new(seed) } }
