@@ -37,11 +37,12 @@ pub type Command =
   | help
   | quit
 
-pub data BadUsage { verb: Verb }
-pub data BadName { word: Text }
-pub data BadSleeve {}
-pub data BadArms {}
-pub data RepeatedArm {}
+pub type CommandError =
+  | bad_usage(Verb)
+  | bad_name(word: Text)
+  | bad_sleeve
+  | bad_arms
+  | repeated_arm
 
 // A line that doesn't begin with a verb is a sequence to play. A blank line asks for nothing.
 pub fn parse(typed: Str) -> Command? {
@@ -72,15 +73,15 @@ pub fn parse(typed: Str) -> Command? {
     (:muddle, _) => :muddle_as(arrangement_in(words[1..]))
     (:help, _) => :help
     (:quit, []) => :quit
-    else => fail BadUsage { verb }
+    else => fail CommandError.bad_usage(verb)
   }
 }
 
 fn moves_in(words: [Str]) -> List<Move> { notation.parse(words.join(" ")) }
 
 fn sleeve_numbered(word: Str) -> Sleeve {
-  number = word.parse_digits(10) else fail BadSleeve {}
-  Sleeve.of(number - 1) else fail BadSleeve {}
+  number = word.parse_digits(10) else fail CommandError.bad_sleeve
+  Sleeve.of(number - 1) else fail CommandError.bad_sleeve
 }
 
 fn arrangement_in(words: [Str]) -> Arrangement {
@@ -90,10 +91,11 @@ fn arrangement_in(words: [Str]) -> Arrangement {
     }
   }
 
-  if words.size != sleeve_count { fail BadArms {} }
+  if words.size != sleeve_count { fail CommandError.bad_arms }
   arms = words.map(word => arm_written(word))
   is_inside_out = per_sleeve(sleeve => words[sleeve].has('#'))
-  Arrangement.of(per_sleeve(sleeve => arms[sleeve]), is_inside_out) else fail RepeatedArm {}
+  Arrangement.of(per_sleeve(sleeve => arms[sleeve]), is_inside_out)
+    else fail CommandError.repeated_arm
 }
 
 // An arm is one digit, with a mark on either side or both if its sleeve is inside out.
@@ -109,12 +111,15 @@ spec fn spells(word: [u8], arm: Arm, is_inside_out: Bool) -> Bool {
 fn arm_written(word: Str) -> Arm {
   claim if succeeds { spells(word.bytes, result, word.has('#')) }
 
-  [digit] = word.trim_prefix("#").trim_suffix("#").bytes else fail BadArms {}
-  Arm.of(Int(digit) - '1') else fail BadArms {}
+  [digit] = word.trim_prefix("#").trim_suffix("#").bytes else fail CommandError.bad_arms
+  Arm.of(Int(digit) - '1') else fail CommandError.bad_arms
 }
 
 // A trick that was named after a verb couldn't begin a line.
 fn trick_name(word: Str) -> Text {
-  if not notation.is_name(word) or Verb.from_name(word) is not none { fail BadName { word } }
+  if not notation.is_name(word) or Verb.from_name(word) is not none {
+    fail CommandError.bad_name(word)
+  }
+
   word
 }

@@ -5,25 +5,26 @@ test "a line is a command, a sequence or blank" {
 }
 
 test "a command with words left over is refused" {
-  expect parse("undo 3") fails BadUsage { verb: :undo }
+  expect parse("undo 3") fails CommandError.bad_usage(:undo)
 }
 
 test "a trick is named with or without its moves" {
   expect parse(each("name tuck = flop jig", "name Tuck=flop jig"))
     == Command.define("tuck", notation.parse("flop jig"))
   expect parse("name my-tuck") == Command.define_latest("my-tuck")
-  expect parse(each("name", "name tuck =", "name tuck flop")) fails BadUsage { verb: :name }
+  expect parse(each("name", "name tuck =", "name tuck flop")) fails CommandError.bad_usage(:name)
 }
 
 test "a trick's name can't be mistaken for a count, a mark or a command" {
   word = each("tuck2", "tuck'", "-", "undo", "try")
-  expect parse("name {word} = flop") fails BadName { word }
+  expect parse("name {word} = flop") fails CommandError.bad_name(word)
 }
 
 test "a lesson is for a sleeve from 1 to 8, or for any" {
   expect parse("teach") == Command.teach(none)
   expect parse("teach 1") == Command.teach(0) and parse("teach 8") == Command.teach(7)
-  expect parse("teach {each("0", "9", "-1", "me", "99999999999999999999")}") fails BadSleeve {}
+  number = each("0", "9", "-1", "me", "99999999999999999999")
+  expect parse("teach {number}") fails CommandError.bad_sleeve
 }
 
 test "an aim has a name, a sleeve, both or neither" {
@@ -35,8 +36,9 @@ test "an aim has a name, a sleeve, both or neither" {
 
 test "an aim's shape is judged before its sleeve" {
   words = each("jig2", "jig'", "-1", "é", "4 jig", "jig2 9", "jig 9 9")
-  expect parse("aim {words}") fails BadUsage { verb: :aim }
-  expect parse("aim {each("0", "9", "4th", "jig jig", "jig -1", "undo 9")}") fails BadSleeve {}
+  expect parse("aim {words}") fails CommandError.bad_usage(:aim)
+  ending = each("0", "9", "4th", "jig jig", "jig -1", "undo 9")
+  expect parse("aim {ending}") fails CommandError.bad_sleeve
 }
 
 test "a muddle's arms are in the order of their sleeves, and a mark may be on either side" {
@@ -48,5 +50,5 @@ test "a muddle's arms are in the order of their sleeves, and a mark may be on ei
 test "an arm is one digit from 1 to 8, with at most one mark on each side" {
   word =
     each("0", "9", "01", "+1", "11", "#", "##", "###", "##1", "1##", "*1*", "1,", "=", "1=", "é")
-  expect parse("muddle 3 {word} 2 4 5 6 7 8") fails BadArms {}
+  expect parse("muddle 3 {word} 2 4 5 6 7 8") fails CommandError.bad_arms
 }

@@ -2,6 +2,9 @@
 import ./book { Book }
 import ./command { Verb }
 
+// Every hand can reach this one.
+pub const example_muddle = "muddle 2 #1# 4 3 6 #5# 8 7"
+
 pub fn lines(known: Book) -> List<Text> {
   one = known.dealt[0].name
   other = known.dealt[1].name
@@ -25,7 +28,7 @@ pub fn lines(known: Book) -> List<Text> {
 
     To choose the muddle, give ARMS: all eight, in order from sleeve 1 to sleeve 8.
     Write #4#, #4 or 4# for an arm whose sleeve is inside out, as in
-      muddle 2 #1# 4 3 6 #5# 8 7
+      {example_muddle}
 
     Where tricks come from:
       If wriggles A and B share just one sleeve, "A B A' B'" moves only three arms.

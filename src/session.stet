@@ -1,16 +1,16 @@
 // The conversation with the player: a line comes in, and lines go out.
 part session_spec, session_proofs
 
-import printf
 import ./aim { Aim, Request }
 import ./arrangement { Sleeve, all_sleeves, dressed }
 import ./book { BookError, NamedTrick }
-import ./command { BadArms, BadName, BadSleeve, BadUsage, Command, RepeatedArm }
+import ./command { Command, CommandError }
 import ./game { Game, MuddleError }
 import ./help
 import ./lesson { Lesson }
 import ./notation { BadMove, Move, written }
 import ./picture
+import ./refusal { NothingToDo }
 import ./summary
 import ./trick { performed }
 
@@ -24,9 +24,6 @@ pub type Session {
 
   // The seed that "look" shows is still the one that dealt the game.
   claim every method { @seed == old @seed }
-
-// Why a command has nothing to work on.
-type Refusal = no_latest | nothing_to_undo | already_done(Sleeve) | all_done | no_tricks | no_set_up
 
 const lesson_hint = "Type \"do\" to do it, or \"name NAME\" to keep it as a trick."
 
@@ -58,15 +55,11 @@ pub fn Session.respond(edit self, line: Str) -> List<Text> uses nothing {
     @obey(asked)
   } catch problem {
     match problem {
-      BadMove(bad) => [bad_move_message(bad)]
-      BadName(bad) => [bad_name_message(bad)]
-      BadSleeve(_) => ["The sleeves are numbered from 1 to 8."]
-      BadArms(_) => ["Give all eight arms in order, as in \"muddle 2 #1# 4 3 6 #5# 8 7\"."]
-      RepeatedArm(_) => ["Each arm goes in just one sleeve."]
-      BadUsage(bad) => ["Write that as \"{bad.verb.usage}\"."]
-      BookError(error) => [book_error_message(error)]
-      MuddleError(error) => [muddle_error_message(error)]
-      Refusal(refusal) => [refusal_message(refusal)]
+      BadMove(bad) => [refusal.for_move(bad)]
+      CommandError(error) => [refusal.for_command(error)]
+      BookError(error) => [refusal.for_book(error)]
+      MuddleError(error) => [refusal.for_muddle(error)]
+      NothingToDo(reason) => [refusal.for_nothing_to_do(reason)]
     }
   }
 }
@@ -77,16 +70,16 @@ fn Session.obey(edit self, asked: Command) -> List<Text> {
 
   match asked {
     :play(moves) => @play(moves)
-    :play_latest => @play(@latest else fail Refusal.no_latest)
+    :play_latest => @play(@latest else fail NothingToDo.no_latest)
     :summarize(moves) => @summarize(moves)
     :define(name, moves) => @define(name, moves)
-    :define_latest(name) => @define(name, @latest else fail Refusal.no_latest)
+    :define_latest(name) => @define(name, @latest else fail NothingToDo.no_latest)
     :forget(name) => @forget(name)
     :teach(sleeve) => @teach(sleeve)
     :aim(request) => @aim(request)
     :look => @overview() + ["This is seed {@seed}."]
     :undo => {
-      moves = @game.undo() else fail Refusal.nothing_to_undo
+      moves = @game.undo() else fail NothingToDo.nothing_to_undo
       @with_sleeves("Took back {written(moves)}.")
     }
     :restart => {
@@ -164,9 +157,9 @@ fn Session.teach(edit self, wanted: Sleeve?) -> List<Text> {
   }
 
   taught = match wanted {
-    some(sleeve) if @game.position.effect.is_done(sleeve) => fail Refusal.already_done(sleeve)
+    some(sleeve) if @game.position.effect.is_done(sleeve) => fail NothingToDo.already_done(sleeve)
     some(sleeve) => lesson.for_sleeve(@game, sleeve)
-    none => lesson.easiest(@game) else fail Refusal.all_done
+    none => lesson.easiest(@game) else fail NothingToDo.all_done
   }
 
   @latest = taught.moves
@@ -190,12 +183,12 @@ fn Session.aim(edit self, asked: Request) -> List<Text> {
 
   if asked.name is some(name) and not @game.known.knows(name) { fail BookError.unknown(name) }
   if asked.sleeve is some(sleeve) and @game.position.effect.is_done(sleeve) {
-    fail Refusal.already_done(sleeve)
+    fail NothingToDo.already_done(sleeve)
   }
 
-  if @game.is_won() { fail Refusal.all_done }
-  if asked.name is none and @game.known.tricks.is_empty() { fail Refusal.no_tricks }
-  aimed = aim.best(@game, asked) else fail Refusal.no_set_up
+  if @game.is_won() { fail NothingToDo.all_done }
+  if asked.name is none and @game.known.tricks.is_empty() { fail NothingToDo.no_tricks }
+  aimed = aim.best(@game, asked) else fail NothingToDo.no_set_up
   @latest = aimed.moves()
   aimed.explained(@game) + [lesson_hint]
 }
@@ -221,45 +214,4 @@ fn Session.with_sleeves(self, news: Text) -> List<Text> {
 
 fn Session.sneeze(self) -> List<Text> {
   ["The octopus sneezes. Eight sleeves, all wrong."] + picture.octopus(@game.position.effect)
-}
-
-fn bad_move_message(bad: BadMove) -> Text {
-  shown = printf.replace_control_chars(bad.word)
-  "\"{shown}\" isn't a move. Write a name, then a count or ' if you like."
-}
-
-fn bad_name_message(bad: BadName) -> Text {
-  shown = printf.replace_control_chars(bad.word)
-  "\"{shown}\" can't name a trick. Use a to z and hyphens, and not a command."
-}
-
-fn book_error_message(error: BookError) -> Text {
-  match error {
-    :unknown(name) => "The octopus doesn't know \"{name}\". Type \"look\" or \"help\"."
-    :taken(name) => "The octopus already knows \"{name}\". Choose another name."
-    :is_wriggle(name) => "\"{name}\" is a wriggle, and an octopus never forgets those."
-    :in_use(name, user) => "\"{name}\" is part of \"{user}\", so forget that first."
-  }
-}
-
-fn muddle_error_message(error: MuddleError) -> Text {
-  match error {
-    :not_all_wrong =>
-      "A muddle has every arm in the wrong sleeve, and two to six sleeves inside out."
-    :out_of_reach(one, other) => {
-      arms = "{summary.label(one)} and {summary.label(other)}"
-      "The octopus's wriggles can't undo that muddle. Try swapping arms {arms}."
-    }
-  }
-}
-
-fn refusal_message(refusal: Refusal) -> Text {
-  match refusal {
-    :no_latest => "There are no moves to go by yet. Try some first."
-    :nothing_to_undo => "There's nothing to undo."
-    :already_done(sleeve) => "Sleeve {summary.label(sleeve)} is already done."
-    :all_done => "Every sleeve is done. Type \"muddle\" for more."
-    :no_tricks => "There are no tricks to aim yet. Name one first."
-    :no_set_up => "No set-up can do that from here. Try another trick, or \"teach\"."
-  }
 }
