@@ -156,10 +156,10 @@ fn Session.teach(edit self, wanted: Sleeve?) -> List<Text> {
     }
   }
 
+  @check_not_done(wanted)
   taught = match wanted {
-    some(sleeve) if @game.position.effect.is_done(sleeve) => fail NothingToDo.already_done(sleeve)
     some(sleeve) => lesson.for_sleeve(@game, sleeve)
-    none => lesson.easiest(@game) else fail NothingToDo.all_done
+    none => lesson.easiest(@game) else never
   }
 
   @latest = taught.moves
@@ -182,15 +182,20 @@ fn Session.aim(edit self, asked: Request) -> List<Text> {
   }
 
   if asked.name is some(name) and not @game.known.knows(name) { fail BookError.unknown(name) }
-  if asked.sleeve is some(sleeve) and @game.position.effect.is_done(sleeve) {
-    fail NothingToDo.already_done(sleeve)
-  }
-
-  if @game.is_won() { fail NothingToDo.all_done }
+  @check_not_done(asked.sleeve)
   if asked.name is none and @game.known.tricks.is_empty() { fail NothingToDo.no_tricks }
   aimed = aim.best(@game, asked) else fail NothingToDo.no_set_up
   @latest = aimed.moves()
   aimed.explained(@game) + [lesson_hint]
+}
+
+// A lesson needs a sleeve to fix: the one that's wanted, or else any.
+fn Session.check_not_done(self, wanted: Sleeve?) {
+  if wanted is some(sleeve) and @game.position.effect.is_done(sleeve) {
+    fail NothingToDo.already_done(sleeve)
+  }
+
+  if @game.is_won() { fail NothingToDo.all_done }
 }
 
 fn Session.overview(self) -> List<Text> {
