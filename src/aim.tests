@@ -1,11 +1,11 @@
 import ./arrangement { Arrangement, all_sleeves }
-import ./samples { name_tuck_and_fold }
+import ./samples { moves_in, name_tuck_and_fold }
 
 fn game_after(sequence: Str) -> Game {
   var game = Game.new(7)
-  game.define("tuck", notation.parse("flop jig flop' jig'"))
-  game.define("swap", notation.parse("flop zip'"))
-  game.play(notation.parse(sequence))
+  game.define("tuck", moves_in("flop jig flop' jig'"))
+  game.define("swap", moves_in("flop zip'"))
+  game.play(moves_in(sequence))
   game
 }
 
@@ -24,16 +24,16 @@ test "a trick that turns no cuff in place can't be aimed at one" {
 
 test "the older trick wins a tie, even with a higher count" {
   var game = game_after("zip4' waggle3'")
-  game.define("cuffs", notation.parse("flop zip' flop zip'"))
+  game.define("cuffs", moves_in("flop zip' flop zip'"))
   expect aimed(game, Request { sleeve: 7 }) == "swap2"
   game.forget("swap")
-  game.define("swap", notation.parse("flop zip'"))
+  game.define("swap", moves_in("flop zip'"))
   expect aimed(game, Request { sleeve: 7 }) == "cuffs"
 }
 
 test "a trick that changes nothing can't be aimed" {
   var game = Game.new(7)
-  game.define("nothing", notation.parse("jig jig'"))
+  game.define("nothing", moves_in("jig jig'"))
   expect best(game, Request {}) is none
 }
 

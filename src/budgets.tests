@@ -9,6 +9,7 @@ import ./game { Game }
 import ./lesson
 import ./notation { Move }
 import ./reach
+import ./samples { moves_in }
 import ./session { Session }
 
 fn longest_lesson(seed: Int) -> Int {
@@ -42,13 +43,13 @@ const way_to_hard_swap = "squirm bob' jig4 bob3 bob jig2' bob' zip' jig zip jig3
 
 test "a few tricks that don't help don't stall a lesson" {
   var game = Game.new(1833)
-  game.play(notation.parse(way_to_hard_swap))
-  game.define("tuck", notation.parse("bob zip bob' zip'"))
-  game.define("fold", notation.parse("bob zip"))
-  game.define("pleat", notation.parse("zip tuck zip'"))
-  game.define("hem", notation.parse("fold2 bob'"))
-  game.define("darn", notation.parse("tuck bob2"))
-  game.define("knit", notation.parse("zip2 bob"))
+  game.play(moves_in(way_to_hard_swap))
+  game.define("tuck", moves_in("bob zip bob' zip'"))
+  game.define("fold", moves_in("bob zip"))
+  game.define("pleat", moves_in("zip tuck zip'"))
+  game.define("hem", moves_in("fold2 bob'"))
+  game.define("darn", moves_in("tuck bob2"))
+  game.define("knit", moves_in("zip2 bob"))
   taught = tasks.isolated(limits: tasks.Limits { cpu: :total(2s) }, () => lesson.easiest(game))
   expect taught?.moves.size == 12
 }
@@ -79,7 +80,7 @@ test "no tricks make a hard lesson slow or large" (tricks_seed: Int) {
   set_time_limit(120s)
   (seed, way, longest) = each((1833, way_to_hard_swap, 12), (8181, way_to_hard_cuff, 18))
   var game = Game.new(seed)
-  game.play(notation.parse(way))
+  game.play(moves_in(way))
   name_costly_tricks(edit game, tricks_seed)
   taught = tasks.isolated(limits: lesson_limits, () => lesson.easiest(game))
   expect taught is some(found) and found.kept.size >= 6 and found.moves.size <= longest
@@ -111,7 +112,7 @@ test "a hundred of the costliest tricks are aimed or refused within a budget" {
   var game = Game.new(7), name = "trick", answers = List<Bool>()
   for _ in 0..100 {
     name += "x"
-    game.define(name, notation.parse("waggle zip"))
+    game.define(name, moves_in("waggle zip"))
   }
 
   // No trick has more different moves, since none takes over 30 repeats to come round.

@@ -1,4 +1,4 @@
-import ./samples { sample_book }
+import ./samples { moves_in, sample_book }
 
 fn written_choices(known: Book, name: Str) -> Text {
   notation.written(choices_for(known, name).map(choice => choice.move))
@@ -11,6 +11,6 @@ test "each effect has its lowest count, and goes forwards if that does the same"
 
 test "a trick that changes nothing gives no choices" {
   var known = sample_book()
-  known.define("nothing", notation.parse("flop flop'"))
+  known.define("nothing", moves_in("flop flop'"))
   expect written_choices(known, "nothing") == ""
 }

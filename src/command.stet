@@ -45,18 +45,17 @@ pub type CommandError =
   | repeated_arm
 
 // A line that doesn't begin with a verb is a sequence to play. A blank line asks for nothing.
-pub fn parse(typed: Str) -> Command? {
-  // Some keyboards curl an apostrophe, one way or the other.
-  line = typed.lower_ascii().replace("’", "'").replace("‘", "'").replace("=", " = ")
-  words = unicode.words(line)
+pub fn parse(line: Str) -> Command? {
+  plain = normalized(line)
+  words = unicode.words(plain)
   first = try words.first()
-  verb = Verb.from_name(first) else return :play(moves_in(words))
+  verb = Verb.from_name(first) else return :play(notation.parse(words))
   match (verb, words[1..]) {
-    (:try, [_, ..]) => :summarize(moves_in(words[1..]))
+    (:try, [_, ..]) => :summarize(notation.parse(words[1..]))
     (:do, []) => :play_latest
-    (:do, _) => :play(moves_in(words[1..]))
+    (:do, _) => :play(notation.parse(words[1..]))
     (:name, [name]) => :define_latest(trick_name(name))
-    (:name, [name, "=", _, ..]) => :define(trick_name(name), moves_in(words[3..]))
+    (:name, [name, "=", _, ..]) => :define(trick_name(name), notation.parse(words[3..]))
     (:forget, [name]) => :forget(trick_name(name))
     (:teach, []) => :teach(none)
     (:teach, [number]) => :teach(sleeve_numbered(number))
@@ -77,7 +76,13 @@ pub fn parse(typed: Str) -> Command? {
   }
 }
 
-fn moves_in(words: [Str]) -> List<Move> { notation.parse(words.join(" ")) }
+fn normalized(line: Str) -> Text {
+  // Some keyboards curl an apostrophe, one way or the other.
+  straight = line.lower_ascii().replace("’", "'").replace("‘", "'")
+
+  // An "=" is always a word of its own, so that "name tuck=jig" needs no spaces.
+  straight.replace("=", " = ")
+}
 
 fn sleeve_numbered(word: Str) -> Sleeve {
   number = word.parse_digits(10) else fail CommandError.bad_sleeve

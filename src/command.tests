@@ -1,6 +1,8 @@
+import ./samples { moves_in }
+
 test "a line is a command, a sequence or blank" {
   expect parse("  Undo ") == Command.undo
-  expect parse("FLOP jig’") == Command.play(notation.parse("flop jig'"))
+  expect parse("FLOP jig’") == Command.play(moves_in("flop jig'"))
   expect parse(each("", " \t")) is none
 }
 
@@ -10,7 +12,7 @@ test "a command with words left over is refused" {
 
 test "a trick is named with or without its moves" {
   expect parse(each("name tuck = flop jig", "name Tuck=flop jig"))
-    == Command.define("tuck", notation.parse("flop jig"))
+    == Command.define("tuck", moves_in("flop jig"))
   expect parse("name my-tuck") == Command.define_latest("my-tuck")
   expect parse(each("name", "name tuck =", "name tuck flop")) fails CommandError.bad_usage(:name)
 }

@@ -1,5 +1,5 @@
 import random
-import ./samples { effect_of, name_tuck_and_fold }
+import ./samples { effect_of, moves_in, name_tuck_and_fold }
 
 // Plays the lesson, and checks its promise against what was done beforehand.
 fn take_lesson(edit game: Game, lesson: Lesson) {
@@ -33,10 +33,10 @@ test "the easiest lesson is the shortest, until none is left" {
 test "a lesson uses the player's trick, even backwards" {
   var game = Game.new(7)
   game.play(fewest_moves(game, all_sleeves))
-  game.define("tuck", notation.parse("flop jig flop' jig'"))
-  game.define("nothing", notation.parse("flop flop'"))
-  game.play(notation.parse("tuck"))
-  expect easiest(game)?.moves == notation.parse("tuck'")
+  game.define("tuck", moves_in("flop jig flop' jig'"))
+  game.define("nothing", moves_in("flop flop'"))
+  game.play(moves_in("tuck"))
+  expect easiest(game)?.moves == moves_in("tuck'")
 }
 
 // Where some arms are, and whether each is twisted.
@@ -100,7 +100,7 @@ test "a plain search can't beat the lessons for a nearly dressed octopus" {
   names = game.known.dealt.map(wriggle => wriggle.name)
   slip =
     each("fold3'", "{names[0]}2 tuck", "{names[1]}' tuck2 {names[1]}", "tuck {names[2]}3 fold'")
-  game.play(notation.parse(slip))
+  game.play(moves_in(slip))
   for sleeve in all_sleeves.filter(sleeve => not game.position.effect.is_done(sleeve)) {
     expect shortest_lesson(game, effects, sleeve).moves.size <= slip.words().count()
   }

@@ -16,9 +16,10 @@ const name_bytes = ascii_set_where(byte => byte is 'a'..='z' | '-')
 
 fn name_size(word: Str) -> Int { word.skip(0, name_bytes) }
 
-pub fn parse(line: Str) -> List<Move> {
+// Each word is one move.
+pub fn parse(words: [Str]) -> List<Move> {
   var moves = List<Move>()
-  for word in line.words() { moves.push(parse_move(word) else fail BadMove { word }) }
+  for word in words { moves.push(parse_move(word) else fail BadMove { word }) }
   moves
 }
 

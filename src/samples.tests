@@ -1,8 +1,9 @@
-// A fixed hand of wriggles and a pair of tricks, for the tests of several modules.
+// A fixed hand of wriggles, and short ways to write moves, for the tests of several modules.
+import unicode
 import ./arrangement { Arrangement, cycle }
 import ./book { Book, Wriggle }
 import ./game { Game }
-import ./notation
+import ./notation { Move }
 
 pub fn sample_book() -> Book {
   Book.new([
@@ -12,13 +13,15 @@ pub fn sample_book() -> Book {
   ])
 }
 
+pub fn moves_in(sequence: Str) -> List<Move> { notation.parse(unicode.words(sequence)) }
+
 pub fn effect_of(known: Book, sequence: Str) -> Arrangement {
-  known.combine(notation.parse(sequence)).effect
+  known.combine(moves_in(sequence)).effect
 }
 
 // Names two tricks, one made of the other, from whichever wriggles were dealt.
 pub fn name_tuck_and_fold(edit game: Game) {
   [a, b, c, ..] = game.known.names() else panic("three wriggles are dealt")
-  game.define("tuck", notation.parse("{a} {b} {a}' {b}'"))
-  game.define("fold", notation.parse("{c}2 tuck'"))
+  game.define("tuck", moves_in("{a} {b} {a}' {b}'"))
+  game.define("fold", moves_in("{c}2 tuck'"))
 }

@@ -1,5 +1,5 @@
 import ./arrangement { cycle }
-import ./samples { effect_of, sample_book }
+import ./samples { effect_of, moves_in, sample_book }
 
 // Three sleeves are done, and arm 0 is out of its own, which gives the most targets.
 const start = Target.of(cycle([0, 1, 2, 3, 4], []), 0)
@@ -21,12 +21,12 @@ test "no set-up of two moves is simpler than the one that's found" {
 
   for rival in words.flat_map(first => words.map(second => "{first} {second}")) {
     best = found[start.after(effect_of(known, rival))]
-    expect (best.size, count_sum(best)) <= (2, count_sum(notation.parse(rival)))
+    expect (best.size, count_sum(best)) <= (2, count_sum(moves_in(rival)))
   }
 }
 
 test "a set-up never uses a trick" {
   var known = sample_book()
-  known.define("tuck", notation.parse("flop jig sway"))
+  known.define("tuck", moves_in("flop jig sway"))
   expect simplest(known, start) == simplest(sample_book(), start)
 }
