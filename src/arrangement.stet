@@ -129,7 +129,7 @@ pub fn Arrangement.done_sleeves(self) -> List<Sleeve> {
 }
 
 // The sleeves that hold another sleeve's arm.
-pub fn Arrangement.swapped_sleeves(self) -> List<Sleeve> {
+pub fn Arrangement.mismatched_sleeves(self) -> List<Sleeve> {
   all_sleeves.filter(sleeve => @arm_in[sleeve] != sleeve)
 }
 

@@ -62,11 +62,13 @@ fn turns_one_cuff(wriggle: Arrangement) -> Bool { wriggle.inside_out_sleeves().s
 
 // For such a pair, "a b a' b'" moves just three arms, which gives a player somewhere to start.
 fn has_pair_sharing_one_sleeve(hand: [Arrangement]) -> Bool {
-  hand.any(a => hand.any(b => a.swapped_sleeves().count(s => b.swapped_sleeves().has(s)) == 1))
+  hand.any(
+    a => hand.any(b => a.mismatched_sleeves().count(s => b.mismatched_sleeves().has(s)) == 1)
+  )
 }
 
 fn has_different_rings(hand: [Arrangement]) -> Bool {
-  Set.of(hand.map(wriggle => wriggle.swapped_sleeves())).size == hand.size
+  Set.of(hand.map(wriggle => wriggle.mismatched_sleeves())).size == hand.size
 }
 
 // Scrambles a dressed octopus until the muddle is a proper one. A good hand always has one. Since
@@ -88,5 +90,6 @@ pub fn muddle(known: Book, edit rng: Rng) -> Trick {
 }
 
 pub fn is_proper_muddle(position: Arrangement) -> Bool {
-  position.swapped_sleeves().size == sleeve_count and 2 <= position.inside_out_sleeves().size <= 6
+  position.mismatched_sleeves().size == sleeve_count
+    and 2 <= position.inside_out_sleeves().size <= 6
 }

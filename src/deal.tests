@@ -5,7 +5,7 @@ test "each wriggle has its own name, cycles several arms in one ring and turns c
   hand = wriggles(edit rng)
   expect Set.of(hand.map(wriggle => wriggle.name)).size == hand.size
   for Wriggle { effect, .. } in hand {
-    moved = effect.swapped_sleeves()
+    moved = effect.mismatched_sleeves()
     var ring = Set<Int>(), sleeve = moved[0]
     while not ring.has(sleeve) {
       ring.add(sleeve)
@@ -21,7 +21,7 @@ test "each wriggle has its own name, cycles several arms in one ring and turns c
 test "every hand that's dealt is a good one" (seed: Int) {
   var rng = random.new(seed)
   hand = wriggles(edit rng).map(wriggle => wriggle.effect)
-  rings = hand.map(effect => Set.of(effect.swapped_sleeves()))
+  rings = hand.map(effect => Set.of(effect.mismatched_sleeves()))
   expect hand.any(effect => effect.inside_out_sleeves().size == 1)
   expect rings.all(ring => rings.count(other => other == ring) == 1)
   expect rings.any(ring => rings.any(other => ring.intersection(other).size == 1))

@@ -33,7 +33,7 @@ fn rings(effect: Arrangement) -> List<List<Sleeve>> {
   }
 
   var found = List<List<Sleeve>>()
-  moved = effect.swapped_sleeves()
+  moved = effect.mismatched_sleeves()
   for at, start in moved {
     invariant every sleeve in moved[..at] {
       any ring in found { ring.has(sleeve) }
