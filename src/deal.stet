@@ -2,6 +2,7 @@
 import random { Rng }
 import ./arrangement { Arrangement, all_sleeves, sleeve_count }
 import ./book { Book, Wriggle, are_all_dealt }
+import ./muddles { is_all_wrong }
 import ./notation { Move }
 import ./trick { Trick }
 
@@ -77,19 +78,13 @@ fn has_different_rings(hand: [Arrangement]) -> Bool {
 pub fn muddle(known: Book, edit rng: Rng) -> Trick {
   require known.dealt.size > 0
   claim are_all_dealt(result.wriggles, known.dealt)
-  claim every sleeve in 0..sleeve_count { result.effect.arm_in[sleeve] != sleeve }
-  claim 2 <= result.effect.is_inside_out.count(is_turned => is_turned) <= 6
+  claim is_all_wrong(result.effect)
 
   loop {
     length = rng.between(shortest_scramble, 2 * shortest_scramble)
     moves =
       List.filled_by(length, _ => Move { name: known.dealt[rng.below(known.dealt.size)].name })
     scramble = known.combine(moves) catch _ { panic("a book knows its own wriggles") }
-    if is_proper_muddle(scramble.effect) { return scramble }
+    if muddles.is_proper(scramble.effect) { return scramble }
   }
-}
-
-pub fn is_proper_muddle(position: Arrangement) -> Bool {
-  position.mismatched_sleeves().size == sleeve_count
-    and 2 <= position.inside_out_sleeves().size <= 6
 }

@@ -1,18 +1,14 @@
 // A game in progress: what the octopus knows, where its arms are, and how they got there.
 import random { Rng }
-import ./arrangement { Arm, Arrangement, Sleeve, dressed, sleeve_count }
+import ./arrangement { Arrangement, dressed, sleeve_count }
 import ./book { Book, are_all_dealt }
 import ./deal
+import ./muddles { is_all_wrong, is_first_swap }
 import ./notation { Move }
-import ./reach
 import ./trick { Trick, performed, retraced }
 
 // One line of moves, and the position that it was played from.
 pub data Turn { moves: List<Move>, before: Trick }
-
-pub type MuddleError =
-  | not_all_wrong
-  | out_of_reach(one: Arm, other: Arm)  // With these two swapped, it would be taken.
 
 pub type Game {
   pub readonly known: Book,
@@ -33,11 +29,6 @@ pub spec fn Game.start(self) -> Trick { start_of(@turns, @position) }
 
 spec fn start_of(turns: [Turn], position: Trick) -> Trick {
   if turns.first() is some(first) { first.before } else { position }
-}
-
-pub spec fn is_all_wrong(position: Arrangement) -> Bool {
-  (every sleeve in 0..sleeve_count { position.arm_in[sleeve] != sleeve })
-    and 2 <= position.is_inside_out.count(is_turned => is_turned) <= 6
 }
 
 // The wriggles that the moves stand for were done one at a time, as one more turn.
@@ -63,25 +54,6 @@ pub spec fn Game.has_restarted(self, earlier: Game) -> Bool {
 
 pub spec fn Game.has_new_muddle(self, earlier: Game) -> Bool {
   is_all_wrong(@position.effect) and @turns.is_empty() and identical(@known, earlier.known)
-}
-
-pub spec fn Game.can_muddle_as(self, typed: Arrangement) -> Bool {
-  is_all_wrong(typed) and reach.can_reach(@known.dealt, typed)
-}
-
-spec fn Game.swap_works(self, typed: Arrangement, first: Sleeve, second: Sleeve) -> Bool {
-  every swapped in typed.ways_to_swap(first, second) { @can_muddle_as(swapped) }
-}
-
-// The arms are in the order typed, their swap works, and that of no earlier pair of sleeves does.
-spec fn Game.is_first_swap(self, typed: Arrangement, one: Arm, other: Arm) -> Bool {
-  first = typed.sleeve_of[one]
-  second = typed.sleeve_of[other]
-  first < second and @swap_works(typed, first, second) and every low in 0..=first {
-    every high in low + 1..sleeve_count {
-      if low < first or high < second { not @swap_works(typed, low, high) }
-    }
-  }
 }
 
 pub spec fn Game.has_typed_muddle(self, earlier: Game, typed: Arrangement) -> Bool {
@@ -149,41 +121,14 @@ pub fn Game.muddle_again(edit self) {
 }
 
 pub fn Game.muddle_as(edit self, typed: Arrangement) {
-  claim succeeds == (old self).can_muddle_as(typed)
+  claim succeeds == muddles.is_allowed(old @known.dealt, typed)
   claim if succeeds { @has_typed_muddle(old self, typed) }
   claim if fails { identical(self, old self) }
-  claim if fails :out_of_reach(one, other) { @is_first_swap(typed, one, other) }
+  claim if fails :out_of_reach(one, other) { is_first_swap(@known.dealt, typed, one, other) }
   claim if fails :not_all_wrong { not is_all_wrong(typed) }
 
-  if not deal.is_proper_muddle(typed) { fail MuddleError.not_all_wrong }
-  @position = reach.way_to(@known.dealt, typed) else {
-    (one, other) = @arms_to_swap(typed) else panic("every hand can reach some swap of a muddle")
-    fail MuddleError.out_of_reach(one, other)
-  }
-
+  @position = muddles.way_to(@known.dealt, typed)
   @turns.clear()
-}
-
-// A dealt hand that misses a muddle reaches every swap of it. So only the first swap that leaves
-// every arm in the wrong sleeve costs any searching.
-fn Game.arms_to_swap(self, typed: Arrangement) -> (Arm, Arm)? {
-  claim if result is some((one, other)) { @is_first_swap(typed, one, other) }
-
-  for first in 0..sleeve_count {
-    for second in first + 1..sleeve_count {
-      if typed.ways_to_swap(first, second).all(swapped => @would_take(swapped)) {
-        return (typed.arm_in[first], typed.arm_in[second])
-      }
-    }
-  }
-
-  none
-}
-
-fn Game.would_take(self, typed: Arrangement) -> Bool {
-  claim result == @can_muddle_as(typed)
-
-  deal.is_proper_muddle(typed) and reach.way_to(@known.dealt, typed) is not none
 }
 
 pub fn Game.play(edit self, moves: [Move]) {

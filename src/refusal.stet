@@ -3,8 +3,8 @@ import printf
 import ./arrangement { Sleeve }
 import ./book { BookError }
 import ./command { CommandError }
-import ./game { MuddleError }
 import ./help
+import ./muddles { MuddleError }
 import ./notation { BadMove }
 import ./summary { label }
 

@@ -5,9 +5,10 @@ import ./aim { Aim, Request }
 import ./arrangement { Sleeve, all_sleeves, dressed }
 import ./book { BookError, NamedTrick }
 import ./command { Command, CommandError }
-import ./game { Game, MuddleError }
+import ./game { Game }
 import ./help
 import ./lesson { Lesson }
+import ./muddles { MuddleError }
 import ./notation { BadMove, Move, written }
 import ./picture
 import ./refusal { NothingToDo }

@@ -12,7 +12,7 @@ spec fn Session.accepts(self, asked: Command) -> Bool {
     :teach(none) => not @game.is_won()
     :aim(request) => aim.is_possible(@game, request)
     :undo => not @game.turns.is_empty()
-    :muddle_as(typed) => @game.can_muddle_as(typed)
+    :muddle_as(typed) => muddles.is_allowed(@game.known.dealt, typed)
     :look | :restart | :muddle | :help | :quit => true
   }
 }
