@@ -39,6 +39,7 @@ fn random_wriggle(edit rng: Rng) -> Arrangement {
   arrangement.cycle(ring, rng.sample(ring, cuff_count))
 }
 
+// The advice on what to swap relies on these rules too, as parity.stet explains.
 fn is_good_hand(hand: [Arrangement]) -> Bool {
   links_every_sleeve(hand)
     and hand.any(turns_one_cuff)

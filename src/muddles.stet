@@ -57,8 +57,13 @@ pub fn way_to(dealt: [Wriggle], typed: Arrangement) -> Trick {
   }
 }
 
-// A dealt hand that misses a muddle reaches every swap of it. So only the first swap that leaves
-// every arm in the wrong sleeve costs any searching.
+// For a dealt hand there's always an answer, though that isn't proved:
+// - The hand misses a muddle only because one tally is odd, as parity.stet explains.
+// - A swap changes the number of crossings by an odd amount, and keeps the number of sleeves that
+//   are inside out. So every swap evens the tally, and is in reach.
+// - Of the first sleeve's seven swaps, only two can put an arm in its own sleeve: the one with its
+//   arm's own sleeve, and the one with the sleeve that holds its own arm.
+// So only the first swap that leaves every arm in the wrong sleeve costs any searching.
 fn arms_to_swap(dealt: [Wriggle], typed: Arrangement) -> (Arm, Arm)? {
   claim if result is some((one, other)) { is_first_swap(dealt, typed, one, other) }
 

@@ -7,6 +7,17 @@ import ./book { Wriggle, are_all_dealt }
 import ./trick { Trick, performed }
 
 // Something to count in an arrangement. Two effects with even counts make another.
+//
+// These two rule out all that a dealt hand misses. That's only tested, and it follows from
+// deal.is_good_hand:
+// - Two wriggles that share one sleeve make a trick that moves just three arms. The rings link
+//   every sleeve, and are too small to exchange two halves of the cardigan, so set-ups and repeats
+//   of that trick give every order of the arms with an even number of crossings.
+// - Repeating a wriggle that turns one cuff turns just the cuffs of its ring. Set up on two groups
+//   of sleeves that differ by one, that turns any two cuffs.
+// So all that matters is whether the crossings and the cuffs are odd. Cuffs alone would be a third
+// tally, but that same wriggle makes them odd. It's odd in one of these two as well, so at most one
+// applies to a hand, which then reaches half of all positions.
 type Tally = crossings | crossings_and_cuffs
 
 // The position's count is odd, where every wriggle's is even.
