@@ -9,7 +9,7 @@ import ./arrangement { Arrangement, Sleeve, dressed }
 import ./region { Place, Region }
 import ./trick { performed }
 
-// The moves to make, as positions in a list of effects.
+// The moves to make, as indexes into a list of effects.
 pub type Route = List<Size>
 
 pub spec fn followed(start: Arrangement, effects: [Arrangement], route: [Size]) -> Arrangement {
@@ -23,7 +23,7 @@ pub spec fn is_route(
   effects: [Arrangement],
   goal: [Sleeve],
 ) -> Bool {
-  (every choice in route { choice < effects.size })
+  (every index in route { index < effects.size })
     and every sleeve in goal { followed(start, effects, route).is_done(sleeve) }
 }
 
@@ -142,8 +142,8 @@ fn Side.route(self, place: Place, moves: Int, effects: [Arrangement]) -> Route {
   // The place was reached from a closer one, so some move leads back there.
   prove found is not none
 
-  choice = found else never
-  rest = @route(place.then(@end.inward(effects[choice])), moves - 1, effects)
-  proof links_one_more(rest, choice, @end, place, effects)
-  if @end.is_near { rest + [choice] } else { [choice] + rest }
+  index = found else never
+  rest = @route(place.then(@end.inward(effects[index])), moves - 1, effects)
+  proof links_one_more(rest, index, @end, place, effects)
+  if @end.is_near { rest + [index] } else { [index] + rest }
 }

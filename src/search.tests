@@ -3,12 +3,12 @@ import ./arrangement { cycle }
 // These keep to five sleeves, so that a plain search can visit every position.
 const effects: List<Arrangement> = [cycle([0, 1, 2], [1]), cycle([1, 2, 3, 4], [3, 4])]
 
-type Choice = Int where 0 <= it < 2
+type Index = Int where 0 <= it < 2
 type Used = Int where 0 <= it < 5
 
 fn after(start: Arrangement, route: [Size]) -> Arrangement {
   var position = start
-  for choice in route { position = position.then(effects[choice]) }
+  for index in route { position = position.then(effects[index]) }
   position
 }
 
@@ -26,8 +26,8 @@ fn plain_distance(start: Arrangement, goal: [Sleeve]) -> Int {
   distance
 }
 
-test "a route reaches the goal, and none is shorter" (scramble: [Choice; 20], sleeves: List<Used>) {
-  start = after(dressed(), scramble.map(choice => Size(choice)))
+test "a route reaches the goal, and none is shorter" (scramble: [Index; 20], sleeves: List<Used>) {
+  start = after(dressed(), scramble.map(index => Size(index)))
   goal = sleeves.map(sleeve => Sleeve(sleeve))
   route = shortest_route(start, effects, goal) else panic("a scramble can be undone")
   expect goal.all(sleeve => after(start, route).is_done(sleeve))

@@ -37,7 +37,7 @@ spec fn carried(from: Place, effects: [Arrangement], route: [Size]) -> Place {
 // On the near side, a route leads from the end to the place. On the far side, it leads back.
 spec fn links(route: [Size], end: End, place: Place, effects: [Arrangement]) -> Bool {
   (from, to) = if end.is_near { (end.place, place) } else { (place, end.place) }
-  carried(from, effects, route) == to and every choice in route { choice < effects.size }
+  carried(from, effects, route) == to and every index in route { index < effects.size }
 }
 
 proof fn carried_follows(
@@ -69,23 +69,16 @@ proof fn carried_in_two_parts(from: Place, effects: [Arrangement], first: [Size]
   }
 }
 
-proof fn links_one_more(
-  rest: [Size],
-  choice: Size,
-  end: End,
-  place: Place,
-  effects: [Arrangement],
-) {
-  require choice < effects.size
-    and links(rest, end, place.then(end.inward(effects[choice])), effects)
-  claim links(if end.is_near { rest + [choice] } else { [choice] + rest }, end, place, effects)
+proof fn links_one_more(rest: [Size], index: Size, end: End, place: Place, effects: [Arrangement]) {
+  require index < effects.size and links(rest, end, place.then(end.inward(effects[index])), effects)
+  claim links(if end.is_near { rest + [index] } else { [index] + rest }, end, place, effects)
 
-  effect = effects[choice]
+  effect = effects[index]
   if end.is_near {
     region.move_is_undone(place, effect)
   } else {
     prove end.inward(effect) == effect
-    carried_in_two_parts(place, effects, [choice], rest)
+    carried_in_two_parts(place, effects, [index], rest)
   }
 }
 
@@ -119,7 +112,7 @@ proof fn dead_end_covers(side: Side, more: Int, effects: [Arrangement]) {
 }
 
 proof fn route_leads_within(route: [Size], moves: Int, near: End, effects: [Arrangement]) {
-  require near.is_near and route.size <= moves and every choice in route { choice < effects.size }
+  require near.is_near and route.size <= moves and every index in route { index < effects.size }
   decreases moves
   claim is_within(moves, carried(near.place, effects, route), near, effects)
 
@@ -229,8 +222,8 @@ proof fn dead_end_has_no_route(
 pub const longest_list = 1 << 48
 
 pub spec fn extended(rival: Rival, effects: [Arrangement], effect: Arrangement) -> Rival {
-  choice = effects.find(effect) else return rival
-  if choice < longest_list { Rival { route: rival.route + [choice] } } else { rival }
+  index = effects.find(effect) else return rival
+  if index < longest_list { Rival { route: rival.route + [index] } } else { rival }
 }
 
 pub spec fn rival_of_wriggles(effects: [Arrangement], wriggles: [Arrangement]) -> Rival {
@@ -247,7 +240,7 @@ pub proof fn wriggles_make_a_route(
   require every wriggle in wriggles { wriggle == dressed() or effects.has(wriggle) }
 
   spec route = rival_of_wriggles(effects, wriggles).route
-  claim every choice in route { choice < effects.size }
+  claim every index in route { index < effects.size }
   claim followed(start, effects, route) == performed(start, wriggles)
 
   if wriggles.size > 0 {
