@@ -4,7 +4,8 @@ part aim_proofs
 import ./arrangement { Sleeve, dressed, sleeve_count }
 import ./book { Book }
 import ./choice {
-  Choice, are_choices_for, choices_for, combined_effect, effect_in, prefers_forwards,
+  Choice, are_choices_for, choices_for, combined_effect, combined_in_two_parts, effect_in,
+  prefers_forwards,
 }
 import ./game { Game }
 import ./lesson { Lesson }

@@ -1,23 +1,6 @@
 // Why a set-up, a trick and the put back fix a sleeve just when the trick hits the moved target.
 part of aim
 
-proof fn combined_in_two_parts(known: Book, first: [Move], second: [Move]) {
-  claim combined_effect(known, first + second)
-    == combined_effect(known, first).then(combined_effect(known, second))
-
-  spelled_in_two_parts(known, first, second)
-  trick.performed_in_two_parts(dressed(), known.spelled_out(first), known.spelled_out(second))
-  trick.performed_as_one(combined_effect(known, first), known.spelled_out(second))
-}
-
-proof fn spelled_in_two_parts(known: Book, first: [Move], second: [Move]) {
-  claim known.spelled_out(first + second) == known.spelled_out(first) + known.spelled_out(second)
-
-  if second.size > 0 {
-    spelled_in_two_parts(known, first, second[..second.size - 1])
-  }
-}
-
 proof fn put_back_undoes(known: Book, moves: [Move]) {
   claim combined_effect(known, undoing(moves)) == combined_effect(known, moves).backwards()
 

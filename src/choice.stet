@@ -6,13 +6,11 @@ import ./trick { performed, repetitions, retraced }
 
 pub data Choice { move: Move, effect: Arrangement }
 
-pub spec fn effect_in(known: Book, move: Move) -> Arrangement {
-  performed(dressed(), known.spelled_out([move]))
-}
-
 pub spec fn combined_effect(known: Book, moves: [Move]) -> Arrangement {
   performed(dressed(), known.spelled_out(moves))
 }
+
+pub spec fn effect_in(known: Book, move: Move) -> Arrangement { combined_effect(known, [move]) }
 
 // It's only written backwards if that does something else.
 pub spec fn prefers_forwards(known: Book, move: Move) -> Bool {
@@ -113,13 +111,21 @@ proof fn counts_wrap_around(known: Book, move: Move, period: Times, choices: [Ch
   }
 }
 
-pub proof fn one_more_move(known: Book, start: Arrangement, moves: [Move], move: Move) {
-  claim performed(start, known.spelled_out(moves + [move]))
-    == performed(start, known.spelled_out(moves))
-      .then(performed(dressed(), known.spelled_out([move])))
+pub proof fn combined_in_two_parts(known: Book, first: [Move], second: [Move]) {
+  claim combined_effect(known, first + second)
+    == combined_effect(known, first).then(combined_effect(known, second))
 
-  trick.performed_in_two_parts(start, known.spelled_out(moves), known.spelled_out([move]))
-  trick.performed_as_one(performed(start, known.spelled_out(moves)), known.spelled_out([move]))
+  spelled_in_two_parts(known, first, second)
+  trick.performed_in_two_parts(dressed(), known.spelled_out(first), known.spelled_out(second))
+  trick.performed_as_one(combined_effect(known, first), known.spelled_out(second))
+}
+
+proof fn spelled_in_two_parts(known: Book, first: [Move], second: [Move]) {
+  claim known.spelled_out(first + second) == known.spelled_out(first) + known.spelled_out(second)
+
+  if second.size > 0 {
+    spelled_in_two_parts(known, first, second[..second.size - 1])
+  }
 }
 
 pub proof fn flipping_undoes(known: Book, move: Move) {

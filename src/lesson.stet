@@ -3,11 +3,11 @@ part lesson_proofs
 
 import ./arrangement { Arrangement, Sleeve, all_sleeves, dressed }
 import ./book { Book }
-import ./choice { Choice, choices_for, effect_in, one_more_move }
-import ./game { Game }
+import ./choice { Choice, choices_for, combined_effect, combined_in_two_parts, effect_in }
+import ./game { Game, can_always_be_won }
 import ./notation { Move }
 import ./picture
-import ./search { Rival, extended, longest_list }
+import ./search { can_take }
 import ./summary
 import ./trick { performed, retraced }
 
@@ -110,27 +110,40 @@ fn fewest_moves(game: Game, goal: [Sleeve]) -> List<Move> {
 
   choices = every_move(game.known)
   effects = choices.map(choice => choice.effect)
-  found = search.shortest_route(game.position.effect, effects, goal)
+  start = game.position.effect
+  found = search.shortest_route(start, effects, goal)
 
   // A lesson is always found, since the way back to a dressed octopus is one.
-  prove found is not none by { way_back_is_a_route(game, effects, goal) }
+  spec way_back = retraced(game.position.wriggles)
+  prove found is not none by {
+    can_always_be_won(game)
+    prove every wriggle in way_back { can_take(effects, wriggle) } by {
+      wriggle_is_offered(game.known, effects, wriggle)
+    }
+
+    search.steps_make_a_route(effects, start, way_back)
+  }
 
   route = found else never
   prove every rival: List<Move> {
     if fixes(game, rival, goal) { route.size <= rival.size }
   } by {
-    moves_make_a_route(game.known, effects, game.position.effect, rival)
+    steps_do_the_same(game.known, start, rival)
+    trick.performed_as_one(start, game.known.spelled_out(rival))
+    search.steps_make_a_route(effects, start, steps_of(game.known, rival))
   }
 
   var moves = List<Move>()
-  for at, chosen in route {
-    invariant performed(game.position.effect, game.known.spelled_out(moves))
-      == search.followed(game.position.effect, effects, route[..at])
+  for at, index in route {
+    invariant start.then(combined_effect(game.known, moves))
+      == search.followed(start, effects, route[..at])
 
-    proof one_more_move(game.known, game.position.effect, moves, choices[chosen].move)
-    moves.push(choices[chosen].move)
+    proof combined_in_two_parts(game.known, moves, [choices[index].move])
+    proof arrangement.then_is_associative(start, combined_effect(game.known, moves), effects[index])
+    moves.push(choices[index].move)
   }
 
+  proof trick.performed_as_one(start, game.known.spelled_out(moves))
   moves
 }
 

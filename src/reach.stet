@@ -28,18 +28,18 @@ pub fn way_to(dealt: [Wriggle], position: Arrangement) -> Trick? {
   prove every way: Trick {
     if are_all_dealt(way.wriggles, dealt) and way.effect == position { found is not none }
   } by {
-    search.wriggles_make_a_route(effects, start, way.wriggles)
+    search.steps_make_a_route(effects, start, way.wriggles)
     trick.works_from_anywhere(start, way)
   }
 
   route = try found
   var way = Trick.nothing()
-  for at, chosen in route {
+  for at, index in route {
     invariant are_all_dealt(way.wriggles, dealt)
     invariant start.then(way.effect) == search.followed(start, effects, route[..at])
 
-    proof arrangement.then_is_associative(start, way.effect, effects[chosen])
-    way = way.then(Trick.of_wriggle(effects[chosen]))
+    proof arrangement.then_is_associative(start, way.effect, effects[index])
+    way = way.then(Trick.of_wriggle(effects[index]))
   }
 
   proof arrangement.only_backwards_undoes(start, way.effect)

@@ -218,34 +218,33 @@ proof fn dead_end_has_no_route(
   }
 }
 
-// A proof's lists have no limit, but a position in one has to fit in a Size.
-pub const longest_list = 1 << 48
+// A proof's lists have no limit, but an index into one has to fit in a Size.
+const longest_list = 1 << 48
 
-pub spec fn extended(rival: Rival, effects: [Arrangement], effect: Arrangement) -> Rival {
-  index = effects.find(effect) else return rival
-  if index < longest_list { Rival { route: rival.route + [index] } } else { rival }
+// A step that changes nothing needn't be among the effects.
+pub spec fn can_take(effects: [Arrangement], step: Arrangement) -> Bool {
+  step == dressed() or effects.has(step)
 }
 
-pub spec fn rival_of_wriggles(effects: [Arrangement], wriggles: [Arrangement]) -> Rival {
-  last = wriggles.last() else return Rival { route: [] }
-  extended(rival_of_wriggles(effects, wriggles[..wriggles.size - 1]), effects, last)
+// The same steps as a route, without those that aren't among the effects.
+spec fn rival_of(effects: [Arrangement], steps: [Arrangement]) -> Rival {
+  last = steps.last() else return Rival { route: [] }
+  earlier = rival_of(effects, steps[..steps.size - 1])
+  index = effects.find(last) else return earlier
+  if index < longest_list { Rival { route: earlier.route + [index] } } else { earlier }
 }
 
-pub proof fn wriggles_make_a_route(
-  effects: [Arrangement],
-  start: Arrangement,
-  wriggles: [Arrangement],
-) {
-  require effects.size <= longest_list
-  require every wriggle in wriggles { wriggle == dressed() or effects.has(wriggle) }
+// This turns what `shortest_route` claims of rivals into a fact about any effects done in turn.
+pub proof fn steps_make_a_route(effects: [Arrangement], start: Arrangement, steps: [Arrangement]) {
+  require effects.size <= longest_list and every step in steps { can_take(effects, step) }
 
-  spec route = rival_of_wriggles(effects, wriggles).route
-  claim every index in route { index < effects.size }
-  claim followed(start, effects, route) == performed(start, wriggles)
+  spec route = rival_of(effects, steps).route
+  claim route.size <= steps.size and every index in route { index < effects.size }
+  claim followed(start, effects, route) == performed(start, steps)
 
-  if wriggles.size > 0 {
-    earlier = wriggles[..wriggles.size - 1]
-    wriggles_make_a_route(effects, start, earlier)
+  if steps.size > 0 {
+    earlier = steps[..steps.size - 1]
+    steps_make_a_route(effects, start, earlier)
     arrangement.dressed_changes_nothing(performed(start, earlier))
   }
 }

@@ -2,7 +2,7 @@
 import ./arrangement { dressed }
 import ./book { Book }
 import ./choice {
-  Choice, choices_for, combined_effect, covers, effect_in, one_more_move, prefers_forwards,
+  Choice, choices_for, combined_effect, combined_in_two_parts, covers, effect_in, prefers_forwards,
 }
 import ./notation { Move }
 import ./target { Target, moved_in_two_parts }
@@ -76,7 +76,7 @@ pub fn simplest(known: Book, start: Target) -> SetUps {
 
       target = from.after(choice.effect)
       if found.get(target) is some(best) and not improves_on(best, moves, choice.move) { continue }
-      proof one_more_move(known, dressed(), moves, choice.move)
+      proof combined_in_two_parts(known, moves, [choice.move])
       proof moved_in_two_parts(start, combined_effect(known, moves), choice.effect)
       found[target] = moves + [choice.move]
       waiting.push_back(target)
@@ -149,7 +149,7 @@ proof fn settled_has_every_match(
     earlier = rival[..rival.size - 1]
     from = start.after(combined_effect(known, earlier))
     settled_has_every_match(found, known, start, choices, earlier)
-    one_more_move(known, dressed(), earlier, last)
+    combined_in_two_parts(known, earlier, [last])
     prove earlier + [last] == rival
     moved_in_two_parts(start, combined_effect(known, earlier), effect_in(known, last))
     prove covers(choices, known, last) and is_settled(found, from, choices)
