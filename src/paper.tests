@@ -179,48 +179,73 @@ fn Paper.check_summary(self, sequence: Str, summary: [Text]) {
   }
 }
 
-fn Paper.read_lesson(edit self, wanted: SleeveNumber?, lesson: [Text]) {
-  if wanted is some(sleeve) and done(@row).has(sleeve) {
-    return expect_refused(lesson, "already done")
+// A lesson as it's shown. Its first promise is the sleeve to fix, and the rest are those to keep.
+data Lesson { promised: List<Int>, sequence: Text, description: Text, table: List<Text> }
+
+// An aim that needs no set-up has an empty one.
+data Aim { set_up: Text, trick: Text, put_back: Text, lesson: Lesson }
+
+fn read_lesson(reply: [Text]) -> Lesson { lesson_of(reply[0], reply[1].trim(), reply[2..]) }
+
+fn read_aim(reply: [Text]) -> Aim {
+  if not reply[1].starts_with("  set up:") {
+    trick = part(reply[1], "trick:")
+    return Aim { set_up: "", trick, put_back: "", lesson: lesson_of(reply[0], trick, reply[2..]) }
   }
 
-  if @row == properly_dressed { return expect_refused(lesson, "Every sleeve is done") }
-
-  promised = digits(lesson[0])
-  sequence = lesson[1].trim()
-  expect not done(@row).has(promised[0]) and promised[1..] == done(@row)
-  expect wanted is none or wanted == promised[0]
-  expect promised.all(sleeve => done(after(@row, @spell(sequence))).has(sleeve))
-  expect_described(lesson[2], @spell(sequence))
-  @check_table(sequence, promised, lesson[4..lesson.size - 1])
-  @latest = sequence
+  set_up = part(reply[1], "set up:")
+  trick = part(reply[2], "trick:")
+  put_back = part(reply[3], "put back:")
+  lesson = lesson_of(reply[0], "{set_up} {trick} {put_back}", reply[4..])
+  Aim { set_up, trick, put_back, lesson }
 }
 
-// An aimed lesson is read as any other, once its parts are checked and joined. The paper takes
-// "no set-up" on trust, and checks only that it changed nothing.
-fn Paper.read_aim(edit self, name: Text?, wanted: SleeveNumber?, reply: [Text]) {
+// Below the moves come a description, the table with its title, and a hint.
+fn lesson_of(promise: Str, sequence: Str, below: [Text]) -> Lesson {
+  table = below[2..below.size - 1]
+  Lesson { promised: digits(promise), sequence, description: below[0], table }
+}
+
+// With no sleeve in particular, all of them have to be done.
+fn Paper.is_done(self, wanted: SleeveNumber?) -> Bool {
+  if wanted is some(sleeve) { done(@row).has(sleeve) } else { @row == properly_dressed }
+}
+
+fn expect_refused_as_done(reply: [Text], wanted: SleeveNumber?) {
+  expect_refused(reply, if wanted is none { "Every sleeve is done" } else { "already done" })
+}
+
+fn Paper.check_teach(edit self, wanted: SleeveNumber?, reply: [Text]) {
+  if @is_done(wanted) { return expect_refused_as_done(reply, wanted) }
+  @check_lesson(wanted, read_lesson(reply))
+}
+
+// The paper takes "no set-up" on trust, and checks only that it changed nothing.
+fn Paper.check_aim(edit self, name: Text?, wanted: SleeveNumber?, reply: [Text]) {
   if name is some(given) and not @steps_of.has(given) {
     return expect_refused(reply, "doesn't know")
   }
 
-  is_done = if wanted is some(sleeve) { done(@row).has(sleeve) } else { @row == properly_dressed }
-  if is_done { return @read_lesson(wanted, reply) }
+  if @is_done(wanted) { return expect_refused_as_done(reply, wanted) }
   if name is none and @tricks.is_empty() { return expect_refused(reply, "no tricks") }
   if reply.size == 1 { return expect_refused(reply, "No set-up") }
 
-  has_set_up = reply[1].starts_with("  set up:")
-  trick = part(reply[if has_set_up { 2 } else { 1 }], "trick:")
+  Aim { set_up, trick, put_back, lesson } = read_aim(reply)
   expect trick.words().count() == 1
   expect if name is some(given) { name_in(trick) == given } else { @tricks.has(name_in(trick)) }
-  if not has_set_up {
-    return @read_lesson(wanted, [reply[0], Text(trick)] + reply[2..])
-  }
-
-  set_up = part(reply[1], "set up:")
-  put_back = part(reply[3], "put back:")
   expect set_up.words().all(word => not @tricks.has(name_in(word)))
   expect put_back == set_up.words().map(word => flipped(word)).reversed().join(" ")
-  @read_lesson(wanted, [reply[0], "{set_up} {trick} {put_back}"] + reply[4..])
+  @check_lesson(wanted, lesson)
+}
+
+fn Paper.check_lesson(edit self, wanted: SleeveNumber?, lesson: Lesson) {
+  Lesson { promised, sequence, description, table } = lesson
+  expect not done(@row).has(promised[0]) and promised[1..] == done(@row)
+  expect wanted is none or wanted == promised[0]
+  expect promised.all(sleeve => done(after(@row, @spell(sequence))).has(sleeve))
+  expect_described(description, @spell(sequence))
+  @check_table(sequence, promised, table)
+  @latest = sequence
 }
 
 fn part(line: Str, title: Str) -> Str {
@@ -291,7 +316,7 @@ fn Paper.write(self, picks: [Pick]) -> Text {
 
 fn Paper.aim(edit self, edit session: Session, name: Text?, wanted: SleeveNumber?) {
   number = if wanted is some(sleeve) { "{sleeve}" } else { "" }
-  @read_aim(name, wanted, session.respond("aim {name else ""} {number}"))
+  @check_aim(name, wanted, session.respond("aim {name else ""} {number}"))
 }
 
 fn random_row(edit rng: random.Rng) -> Row {
@@ -308,12 +333,22 @@ fn muddle_line(row: Row) -> Text {
   "muddle {arms.join(" ")}"
 }
 
+// Why a typed row isn't taken as a muddle.
+type Slip = repeated_arm | arm_at_home | cuff_count | out_of_reach
+
+table reason_for(slip: Slip) -> Str {
+  :repeated_arm => "just one sleeve"
+  :arm_at_home  => "the wrong sleeve"
+  :cuff_count   => "two to six"
+  :out_of_reach => "can't undo"
+}
+
 // Returns whether the row was taken.
 fn Paper.type_muddle(edit self, edit session: Session, row: Row) -> Bool {
   reply = session.respond(muddle_line(row))
-  if @slip_in(row) is some(reason) {
-    expect_refused(reply, reason)
-    if reason == "can't undo" { @check_advice(session, row, reply[0]) }
+  if @slip_in(row) is some(slip) {
+    expect_refused(reply, reason_for(slip))
+    if slip is :out_of_reach { @check_advice(session, row, reply[0]) }
     return false
   }
 
@@ -325,21 +360,24 @@ fn Paper.type_muddle(edit self, edit session: Session, row: Row) -> Bool {
 
 // The advice names the first swap that leaves no slip, and the game takes it.
 fn Paper.check_advice(self, session: Session, row: Row, advice: Str) {
+  (first, second) = @first_swap(row) else panic("no swap works")
+  expect digits(advice) == [row[first].abs(), row[second].abs()]
+  for swapped in ways_to_swap(row, first, second) {
+    var advised = copy session
+    expect read_row(advised.respond(muddle_line(swapped))) == swapped
+  }
+}
+
+// The first two places in the row whose swap leaves no slip.
+fn Paper.first_swap(self, row: Row) -> (Int, Int)? {
   for first in 0..8 {
     for second in first + 1..8 {
       swaps = ways_to_swap(row, first, second)
-      if swaps.any(swapped => @slip_in(swapped) is not none) { continue }
-      expect digits(advice) == [row[first].abs(), row[second].abs()]
-      for swapped in swaps {
-        var advised = copy session
-        expect read_row(advised.respond(muddle_line(swapped))) == swapped
-      }
-
-      return
+      if swaps.all(swapped => @slip_in(swapped) is none) { return (first, second) }
     }
   }
 
-  panic("no swap works")
+  none
 }
 
 // The marks may move with the arms, or stay in place.
@@ -349,10 +387,10 @@ fn ways_to_swap(row: Row, first: Int, second: Int) -> List<Row> {
   [moved, List.filled_by(8, at => moved[at].abs() * row[at].sign())]
 }
 
-fn Paper.slip_in(self, row: Row) -> Text? {
-  if row.map(arm => arm.abs()).sorted() != properly_dressed { return "just one sleeve" }
-  if properly_dressed.any(sleeve => row[sleeve - 1].abs() == sleeve) { return "the wrong sleeve" }
-  if row.count(arm => arm < 0) is not 2..=6 { return "two to six" }
+fn Paper.slip_in(self, row: Row) -> Slip? {
+  if row.map(arm => arm.abs()).sorted() != properly_dressed { return :repeated_arm }
+  if properly_dressed.any(sleeve => row[sleeve - 1].abs() == sleeve) { return :arm_at_home }
+  if row.count(arm => arm < 0) is not 2..=6 { return :cuff_count }
 
   // Doing a wriggle twice evens out both of its counts, so it's enough to try each once or never.
   var reached: List<Row> = [properly_dressed]
@@ -360,7 +398,7 @@ fn Paper.slip_in(self, row: Row) -> Text? {
     if not @tricks.has(name) { reached += reached.map(from => after(from, steps)) }
   }
 
-  if reached.any(other => odd_counts(other) == odd_counts(row)) { none } else { "can't undo" }
+  if reached.any(other => odd_counts(other) == odd_counts(row)) { none } else { :out_of_reach }
 }
 
 // Whether dressing the octopus by hand takes an odd number of swaps, and of turns of a cuff.
@@ -402,8 +440,8 @@ fn Paper.act(edit self, edit session: Session, action: Action) {
     }
     :forget(trick) => @forget(trick.name, session.respond("forget {trick}"))
     :forget_wriggle => @forget(@steps_of.keys()[0], session.respond("forget {@steps_of.keys()[0]}"))
-    :teach(some(sleeve)) => @read_lesson(sleeve, session.respond("teach {sleeve}"))
-    :teach(none) => @read_lesson(none, session.respond("teach"))
+    :teach(some(sleeve)) => @check_teach(sleeve, session.respond("teach {sleeve}"))
+    :teach(none) => @check_teach(none, session.respond("teach"))
     :take_lesson(sleeve) => {
       @act(edit session, :teach(sleeve))
       @act(edit session, :play_latest)
@@ -427,7 +465,7 @@ fn Paper.act(edit self, edit session: Session, action: Action) {
     :muddle => {
       @row = read_row(session.respond("muddle"))
       @turns.clear()
-      expect_muddled(@row)
+      expect @slip_in(@row) is none
     }
     :type_muddle(seed) => {
       var rng = random.new(seed)
@@ -438,16 +476,10 @@ fn Paper.act(edit self, edit session: Session, action: Action) {
   }
 }
 
-fn expect_muddled(row: Row) {
-  expect row.map(arm => arm.abs()).sorted() == properly_dressed
-  expect properly_dressed.all(sleeve => row[sleeve - 1].abs() != sleeve)
-  expect 2 <= row.count(arm => arm < 0) <= 6
-}
-
 // Takes the actions, and then lessons until the game is won.
 fn check_game(seed: Int, actions: [Action]) {
   var session = Session.new(seed), paper = Paper.new(session.welcome())
-  expect_muddled(paper.row)
+  expect paper.slip_in(paper.row) is none
   for action in actions {
     paper.act(edit session, action)
     paper.check_look(session.respond("look"))
@@ -524,7 +556,7 @@ test "whatever the hand and the muddle, the swap that's advised is taken" (seed:
     var session = Session.new(rng.below(1_000_000)), paper = Paper.new(session.welcome())
     var row = copy paper.row
     rng.shuffle(edit row)
-    if paper.slip_in(row) != "can't undo" { continue }
+    if paper.slip_in(row) != Slip.out_of_reach { continue }
     expect not paper.type_muddle(edit session, row)
     return
   }
