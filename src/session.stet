@@ -160,7 +160,14 @@ fn Session.teach(edit self, wanted: Sleeve?) -> List<Text> {
   @check_not_done(wanted)
   taught = match wanted {
     some(sleeve) => lesson.for_sleeve(@game, sleeve)
-    none => lesson.easiest(@game) else never
+    none => {
+      easiest = lesson.easiest(@game)
+
+      // The game isn't won, so some sleeve has a lesson.
+      prove easiest is not none
+
+      easiest else never
+    }
   }
 
   @latest = taught.moves
