@@ -21,6 +21,8 @@ pub fn wriggles(edit rng: Rng) -> List<Wriggle> {
   spec unsorted = picked
   names = picked.sorted()
   prove unsorted.all_distinct(name => name)
+
+  // Sorting keeps the names different.
   proof permutation_distinct(unsorted, names, name => name)
 
   loop {

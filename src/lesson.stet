@@ -114,8 +114,8 @@ fn fewest_moves(game: Game, goal: [Sleeve]) -> List<Move> {
   found = search.shortest_route(start, effects, goal)
 
   // A lesson is always found, since the way back to a dressed octopus is one.
-  spec way_back = retraced(game.position.wriggles)
   prove found is not none by {
+    way_back = retraced(game.position.wriggles)
     can_always_be_won(game)
     prove every wriggle in way_back { can_take(effects, wriggle) } by {
       wriggle_is_offered(game.known, effects, wriggle)

@@ -23,7 +23,6 @@ proof fn steps_do_the_same(known: Book, start: Arrangement, moves: [Move]) {
   if moves.last() is some(last) {
     earlier = moves[..moves.size - 1]
     steps_do_the_same(known, start, earlier)
-    prove earlier + [last] == moves
     prove steps_of(known, moves)[..earlier.size] == steps_of(known, earlier)
     combined_in_two_parts(known, earlier, [last])
     arrangement.then_is_associative(start, combined_effect(known, earlier), effect_in(known, last))

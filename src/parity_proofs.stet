@@ -13,10 +13,11 @@ proof fn stays_even(tally: Tally, dealt: [Wriggle], wriggles: [Arrangement]) {
     earlier = wriggles[..wriggles.size - 1]
     stays_even(tally, dealt, earlier)
 
-    // A wriggle and its reverse are both odd or both even, since together they change nothing.
+    // A wriggle and its reverse are both odd or both even.
     prove every wriggle in dealt {
       tally.is_odd(wriggle.effect.backwards()) == tally.is_odd(wriggle.effect)
     } by {
+      // Together they change nothing.
       parities_add(tally, wriggle.effect, wriggle.effect.backwards())
     }
 

@@ -50,6 +50,8 @@ pub fn shortest_route(start: Arrangement, effects: [Arrangement], goal: [Sleeve]
   if goal.all(sleeve => start.is_done(sleeve)) { return [] }
   var near = Side.new(End { is_near: true, place: Place.of(start, goal) })
   var far = Side.new(End { is_near: false, place: Place.of(dressed(), goal) })
+
+  // The sides start apart, since the goal isn't done yet.
   proof region.home_is_done(start, goal)
   while not near.is_stuck() and not far.is_stuck() {
     invariant near.is_exact(effects) and far.is_exact(effects)

@@ -170,8 +170,10 @@ proof fn is_longer_than_both(
     route_leads_within(route[..at], near_moves, near.end, effects)
     route_ends_within(route, at, far_moves, near.end.place, far.end, effects)
 
-    // Both sides have been here, though they're apart.
+    // The near side has been here.
     prove near.reach().has(carried(near.end.place, effects, route[..at]))
+
+    // So has the far side, though they're apart.
     prove far.reach().has(carried(near.end.place, effects, route[..at]))
   }
 }
