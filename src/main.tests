@@ -93,3 +93,11 @@ test "each transcript runs as shown, however its lines end" with scenarios {
   transcript = bytes.utf8() else panic("a transcript is text")
   expect_as_shown(transcript.lines(), each("\n", "\r\n"), each("\n", ""))
 }
+
+const readme = embed "../README.md"
+
+test "the game in README.md runs as shown" with scenarios {
+  text = readme.utf8() else panic("README.md is text")
+  (_, some(rest)) = text.cut_text("```text\n") else panic("no game is shown")
+  expect_as_shown(rest.cut_text("```").0.lines(), "\n", "\n")
+}
