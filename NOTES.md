@@ -28,51 +28,48 @@ None.
     marks move with the arms or stay in place.
 
 ## Other rules that a player would notice
-- A sleeve is done when it holds its own arm and is the right way out.
-- An arm that leaves an inside-out sleeve carries the twist to its next one.
-- Any wriggle or trick may be done backwards.
-- Nothing is saved, so tricks last only until the program ends.
-- A wriggle sends three to five arms around one ring, and then turns one or two cuffs on that ring.
+Dealing:
+- A seed is any whole number that fits in 64 signed bits.
+- A wriggle turns one or two cuffs, which are on its own ring.
 - The dealt wriggles can bring any arm to any sleeve. No two have the same sleeves, some pair shares
   just one, and at least one turns a single cuff.
-- A muddle has two to six sleeves inside out. The seed also decides what a bare `muddle` gives.
+
+Typing a line:
+- Capitals don't matter. A name is made of a to z and hyphens, begins with a letter, and can't be a
+  command. On any line, `=` is a word of its own, with or without spaces.
+- A line ends only at LF or CR LF, and not at U+0085 or U+2028. A line of nothing but white space is
+  blank.
+- A count is a whole number from 1 up that fits in 64 signed bits. The mark for backwards may come
+  before it or after it, and is always printed back as `'`.
+- `do MOVES` is the same as `MOVES`.
+- Forgetting a trick that the latest moves use forgets them too.
+
+Muddles:
 - A new muddle, given or typed, gets the same reply. It replaces the old one without asking, leaves
   nothing to undo, counts moves afresh and keeps the latest moves.
 - `muddle ARMS` is refused for the first of these: not eight words that are each an arm, an arm
   given twice, an arm in its own sleeve or not two to six inside out, and a muddle that the wriggles
   can't reach. Its reply comes within a second, however many tricks there are.
-- The refusal of a muddle that's out of reach names two arms to swap, in the order typed. Of the
-  swaps that work, it takes the lowest first sleeve, and then the lowest second sleeve.
-- A seed is any whole number that fits in 64 signed bits. A count is one from 1 up.
-- Each word of a sequence is one move, even a trick or `jig3`. That's how a win is counted, and how
-  a lesson is shortest. Moves that were undone don't count.
-- A lesson may use your tricks, and may disturb done sleeves along the way. Its promise is about the
-  position in which you asked. Of equally easy sleeves, `teach` picks the lowest. Of equally short
-  lessons it may show any, and another release may show another.
-- `teach` always gives a shortest lesson, however long that takes. With up to a hundred tricks,
-  every reply to `aim` comes within a second.
-- `aim NAME` takes a trick or a wriggle, without a count or mark. With no NAME it chooses among the
-  tricks alone, and with no SLEEVE among those that aren't done. A lone word that begins with a
+- The two arms to swap are named in the order typed. Of the swaps that work, the advice takes the
+  lowest first sleeve, and then the lowest second sleeve.
+
+Lessons:
+- A lesson may use your tricks, and may disturb done sleeves along the way.
+- `teach` has no time limit. Of equally short lessons it may show any, and another release may show
+  another.
+- `aim NAME` takes a trick or a wriggle, without a count or mark. A lone word that begins with a
   digit is SLEEVE.
-- `aim` prefers the fewest moves in the set-up, then the lowest sleeve, then the trick that `look`
-  lists first, then the smallest sum of counts over the set-up and the trick's move. Any tie that's
-  left may go either way.
-- In a set-up and the trick's move, a move that does the same in both directions is written
-  forwards. The put back flips every direction, so it has such a move backwards.
+- Any tie between aims that README.md doesn't settle may go either way.
+- The put back flips every direction, so a move that's the same both ways is written backwards
+  there.
 - `aim` is refused for the first of these: more than two words or a misshapen NAME, a SLEEVE that
   isn't 1 to 8, an unknown NAME, a SLEEVE that's done, a won game, no NAME and no tricks, and no
   set-up that works. A command's word is shaped like a name, so `aim undo` is an unknown NAME.
-- Capitals don't matter. A name is made of a to z and hyphens, begins with a letter, and can't be a
-  command. On any line, `=` is a word of its own, with or without spaces.
-- A line ends only at LF or CR LF. Other white space, even U+0085 or U+2028, is just a space, and a
-  line of nothing else is blank.
-- The mark for backwards is `'`, `’` or `‘`, and is always printed back as `'`. It may come before
-  the count or after it. `do MOVES` is the same as `MOVES`.
-- A name that's in use has to be forgotten before it's given again, and a trick can't be forgotten
-  while another is written in terms of it.
-- A bare `do` or `name NAME` means the moves that were last tried, taught, aimed or done.
-  Forgetting a trick that they use forgets them too. `do` plays them from any position, even one
-  that their lesson wasn't for.
-- A line with a mistake is refused whole, with a reason on standard output, and the game goes on.
-- There's no prompt: a blank line ends each reply. The game goes on after a win, until `quit` or the
-  end of the input, and exits with 0. A bad option or unreadable input exits with 2.
+- With up to a hundred tricks, every reply to `aim` comes within a second.
+
+Replies:
+- A line with a mistake gets its reason on standard output, and the game goes on.
+- A blank line ends each reply.
+- A win doesn't count the moves that were undone.
+- The game goes on after a win, until `quit` or the end of the input, and exits with 0. A bad option
+  or unreadable input exits with 2.
